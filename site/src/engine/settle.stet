@@ -1,0 +1,111 @@
+// Decides which license covers each need. Other code only wishes, so it can't break a rule.
+import ./matching
+import ./rules
+import ./terms { Assignment, Need, Problem }
+
+// `holders` has, for each per-person license, the users who have its seats.
+pub data Settlement { assignment: Assignment, holders: List<List<Int>> }
+
+// Keeps the pins, grants the wishes that fit, and covers all else that per-machine seats can.
+pub fn settle(problem: Problem, wishes: [Size?]) -> Settlement {
+  proved require problem.pins_fit()
+  require wishes.size == problem.needs.size
+  claim rules.keeps_every_rule(problem, result.assignment, result.holders)
+
+  holders = choose_holders(problem, wishes)
+  Settlement { assignment: assign(problem, holders, wishes), holders }
+}
+
+// No license has more holders than seats, and each pin has the seat that it needs.
+spec fn are_lawful(problem: Problem, holders: [List<Int>]) -> Bool {
+  holders.size == problem.licenses.size
+    and (every at, license in problem.licenses { holders[at].size <= license.seats })
+    and every need in problem.needs {
+      if need.pin is some(pin) and rules.is_personal(problem, pin) {
+        need.user is some(user) and holders[pin].has(user)
+      }
+    }
+}
+
+fn choose_holders(problem: Problem, wishes: [Size?]) -> List<List<Int>> {
+  proved require problem.pins_fit()
+  claim are_lawful(problem, result)
+
+  var holders = List<List<Int>>()
+  for at, license in problem.licenses {
+    holders.push(if license.basis == :per_person { problem.pinned_users(at) } else { [] })
+  }
+
+  for at, need in problem.needs {
+    invariant are_lawful(problem, holders)
+
+    (some(wish), some(user), none) = (wishes[at], need.user, need.pin) else continue
+    license = problem.licenses.get(wish) else continue
+    has_room = license.basis == :per_person and holders[wish].size < license.seats
+    if has_room and license.can_cover(need) and not holders[wish].has(user) {
+      holders[wish].push(user)
+    }
+  }
+
+  holders
+}
+
+fn assign(problem: Problem, holders: [List<Int>], wishes: [Size?]) -> Assignment {
+  proved require problem.pins_fit() and are_lawful(problem, holders)
+  claim rules.covers_only_what_it_may(problem, result)
+  claim rules.covers_no_more_machines_than_bought(problem, result)
+  claim rules.covers_no_more_people_than_bought(problem, result, holders)
+  claim rules.keeps_pins(problem, result)
+  claim rules.no_reassignment_covers_more(problem, result)
+
+  var options = List<List<Size>>()
+  for at, need in problem.needs {
+    invariant options.size == at
+    invariant every done in 0..at {
+      are_options(problem, holders, problem.needs[done], options[done])
+    }
+
+    options.push(options_for(problem, holders, need))
+  }
+
+  // Only its holders have a per-person license as an option, and they may use it without limit.
+  seats: List<Size> = problem.licenses.map(license => if license.basis == :per_person {
+    problem.needs.size
+  } else {
+    license.seats
+  })
+
+  pins = problem.needs.map(need => need.pin)
+  assignment = matching.fill(seats, options, pins, wishes)
+  prove every other: Assignment {
+    if rules.is_reassignment(problem, assignment, other) { matching.fits(seats, options, other) }
+  }
+
+  assignment
+}
+
+fn is_option(problem: Problem, holders: [List<Int>], need: Need, at: Size) -> Bool {
+  license = problem.licenses.get(at) else return false
+  if not license.can_cover(need) or (need.pin is some(pin) and pin != at) { return false }
+  license.basis == :per_machine
+    or (need.user is some(user) and holders.get(at) is some(users) and users.has(user))
+}
+
+spec fn are_options(problem: Problem, holders: [List<Int>], need: Need, options: [Size]) -> Bool {
+  every at: Size { options.has(at) == is_option(problem, holders, need, at) }
+}
+
+fn options_for(problem: Problem, holders: [List<Int>], need: Need) -> List<Size> {
+  claim are_options(problem, holders, need, result)
+
+  var options = List<Size>()
+  for at in 0..problem.licenses.size {
+    invariant every done: Size {
+      options.has(done) == (done < at and is_option(problem, holders, need, done))
+    }
+
+    if is_option(problem, holders, need, at) { options.push(at) }
+  }
+
+  options
+}
