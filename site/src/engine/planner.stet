@@ -1,0 +1,152 @@
+// Works out what to wish for: as much covered as can be, with as little moved as that allows.
+// Nothing here is proved, since settle.stet has the last word.
+import ./bundles { Bundle }
+import ./matching
+import ./terms { Assignment, License, Problem }
+
+// Revises the wishes of one program's needs, which begin as what covered them before. Returns how
+// many more of them the best plan might cover, which is 0 unless the search ran out of effort.
+pub fn replan(
+  problem: Problem,
+  program: Int,
+  edit wishes: Assignment,
+  effort: Int = bundles.usual_effort,
+) -> Int {
+  open = follow_pins(problem, program, edit wishes)
+  rest = Problem {
+    licenses: unpinned_seats(problem, program),
+    needs: open.map(at => problem.needs[at]),
+  }
+
+  previous = open.map(at => wishes[at])
+
+  var plan = arrange(rest, bundles_in(rest, previous), previous), floor = 0
+  if uncovered(plan) > 0 {
+    choice = bundles.choose(rest, effort)
+    other = arrange(rest, choice.bundles, previous)
+    if uncovered(other) < uncovered(plan) { plan = other }
+    floor = choice.floor
+  }
+
+  for index, at in open { wishes[at] = plan[index] }
+  uncovered(plan) - floor
+}
+
+fn uncovered(plan: [Size?]) -> Int { plan.count(license => license is none) }
+
+// A pin to a per-person license gives its user a seat, which covers their other needs for nothing.
+// Returns the program's needs that pins don't decide.
+fn follow_pins(problem: Problem, program: Int, edit wishes: Assignment) -> List<Size> {
+  held = seats_by_user(problem, problem.needs.map(need => need.pin))
+  var open = List<Size>()
+  for at, need in problem.needs {
+    if need.program != program { continue }
+    decided = if need.pin is none { widest_seat(problem, held, at) } else { need.pin }
+    if decided is none { open.push(at) } else { wishes[at] = decided }
+  }
+
+  open
+}
+
+// Other programs' licenses stay in the list with no seats, so that positions don't change.
+fn unpinned_seats(problem: Problem, program: Int) -> List<License> {
+  var licenses = copy problem.licenses
+  for at, edit license in licenses {
+    license.seats = if license.program == program {
+      license.seats - problem.pinned_seats(at)
+    } else {
+      0
+    }
+  }
+
+  licenses
+}
+
+// The bundles that an assignment has, as far as they're still allowed.
+fn bundles_in(problem: Problem, assignment: [Size?]) -> List<Bundle> {
+  var by_seat = Map<(Size, Int), Bundle>()
+  for at, need in problem.needs {
+    (some(held), some(user)) = (assignment[at], need.user) else continue
+    license = problem.licenses[held]
+    if license.basis == :per_person and license.can_cover(need) {
+      by_seat.get_or_insert((held, user), []).push(at)
+    }
+  }
+
+  by_seat.values().filter(bundle => bundle.size > 1)
+}
+
+// Finds a seat for each bundle, and for each need that's in none.
+fn arrange(problem: Problem, chosen: [Bundle], previous: [Size?]) -> Assignment {
+  bundled = Set.of(chosen.flat_map(bundle => bundle))
+  var takers: List<Bundle> = copy chosen
+  for at in 0..problem.needs.size {
+    if not bundled.has(at) { takers.push([at]) }
+  }
+
+  // The first matching decides who gets a seat, and the second keeps those where they were.
+  takers.sort_by(taker => (-taker.size, previous[taker[0]] is none))
+  winners = seat(problem, takers, []).map(((taker, _)) => taker)
+  var plan = List<Size?>.filled(problem.needs.size, none)
+  for (taker, license) in seat(problem, winners, winners.map(taker => previous[taker[0]])) {
+    for at in taker { plan[at] = license }
+  }
+
+  // Whoever has a per-person seat uses it for all that it covers, which frees their other seats.
+  held = seats_by_user(problem, plan)
+  for at in 0..plan.size { plan[at] = widest_seat(problem, held, at) else continue }
+  plan
+}
+
+// Returns the takers that get a seat, each with its license.
+fn seat(problem: Problem, takers: [Bundle], wishes: [Size?]) -> List<(Bundle, Size)> {
+  seats = problem.licenses.map(license => license.seats)
+  offered = narrowest_first(problem.licenses)
+  options =
+    takers.map(taker => offered.filter(at => can_seat(problem, problem.licenses[at], taker)))
+  places = matching.fill(seats, options, List<Size?>.filled(takers.size, none), wishes)
+
+  var seated = List<(Bundle, Size)>()
+  for at, taker in takers { seated.push((taker, places[at] else continue)) }
+  seated
+}
+
+fn can_seat(problem: Problem, license: License, taker: [Size]) -> Bool {
+  (taker.size == 1 or license.basis == :per_person)
+    and taker.all(at => license.can_cover(problem.needs[at]))
+}
+
+// Spending the least flexible seats first leaves the most useful ones spare.
+fn narrowest_first(licenses: [License]) -> List<Size> {
+  claim every at in result { at < licenses.size }
+
+  var offered = List<Size>()
+  for at, license in licenses {
+    if license.seats > 0 { offered.push(at) }
+  }
+
+  offered.sorted_by(at => breadth(licenses[at]))
+}
+
+fn breadth(license: License) -> (Bool, Size, Bool) {
+  (license.covers_older, license.edition, license.basis == :per_machine)
+}
+
+// The per-person licenses in which each user has a seat.
+fn seats_by_user(problem: Problem, assignment: [Size?]) -> Map<Int, List<Size>> {
+  var held = Map<Int, List<Size>>()
+  for at, need in problem.needs {
+    (some(license), some(user)) = (assignment[at], need.user) else continue
+    if problem.licenses[license].basis == :per_person { held.get_or_insert(user, []).push(license) }
+  }
+
+  held
+}
+
+// The most flexible seat that a need's user holds and that can cover it.
+fn widest_seat(problem: Problem, held: Map<Int, List<Size>>, at: Size) -> Size? {
+  need = problem.needs[at]
+  usable =
+    (try held.get(try need.user)).filter(license => problem.licenses[license].can_cover(need))
+  usable.max_by(license => breadth(problem.licenses[license]))
+}

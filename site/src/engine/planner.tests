@@ -1,0 +1,151 @@
+import random
+import ./examples { machines, need, people }
+import ./settle { settle }
+import ./terms { Need }
+
+fn planned(
+  licenses: [License],
+  needs: [Need],
+  previous: [Size?] = [],
+  effort: Int = 20_000,
+) -> (Assignment, Int) {
+  problem = Problem { licenses, needs }
+  if problem.bad_pin() is not none { panic("the test's pins have to fit") }
+  var wishes: Assignment = previous + List<Size?>.filled(needs.size - previous.size, none)
+  doubt = replan(problem, 1, edit wishes, effort)
+  (settle(problem, wishes).assignment, doubt)
+}
+
+test "a per-person seat goes to whoever has the most computers" {
+  needs = [need(user: 1), need(user: 2), need(user: 2)]
+  expect planned([people(1), machines(1)], needs, previous: [0, 1]).0 == [1, 0, 0]
+}
+
+test "a per-person seat is passed up when only it can cover someone else" {
+  licenses = [people(1, edition: 1, covers_older: true), machines(2)]
+  expect planned(licenses, [need(user: 1), need(user: 1), need(edition: 1, user: 2)]).0 == [1, 1, 0]
+}
+
+test "a person moves to a per-person seat to make room for a shared computer" {
+  expect planned([machines(1), people(1)], [need(user: 1), need()], previous: [0]).0 == [1, 0]
+}
+
+test "the flexible seat is the one that's left spare" {
+  expect planned([machines(1, edition: 1, covers_older: true), machines(1)], [need()]).0 == [1]
+}
+
+test "a newcomer doesn't take the seat of someone who has one" {
+  expect planned([machines(1)], [need(), need()], previous: [none, 0]).0 == [none, 0]
+}
+
+test "a pinned per-person seat covers its holder's other computers" {
+  expect planned([machines(1), people(1)], [need(user: 1), need(user: 1, pin: 1)], previous: [0]).0
+    == [1, 1]
+}
+
+// The model is written from SPEC.md alone, and shares nothing with the planner.
+fn is_lawful(licenses: [License], needs: [Need], chosen: [Size?]) -> Bool {
+  var used = List.filled(licenses.size, Set<Int>())
+  for at, choice in chosen {
+    wanted = needs[at]
+    if wanted.pin is not none and wanted.pin != choice { return false }
+    index = choice else continue
+    license = licenses[index]
+    oldest = if license.covers_older { 0 } else { license.edition }
+    if not oldest <= wanted.edition <= license.edition { return false }
+    used[index].add(if license.basis == :per_person { wanted.user else return false } else { at })
+    if used[index].size > license.seats { return false }
+  }
+
+  true
+}
+
+fn least_uncovered(licenses: [License], needs: [Need], chosen: [Size?]) -> Int {
+  if not is_lawful(licenses, needs, chosen) { return needs.size + 1 }
+  if chosen.size == needs.size { return chosen.count(choice => choice is none) }
+  var least = least_uncovered(licenses, needs, chosen + [none])
+  for at in 0..licenses.size {
+    least = min(least, least_uncovered(licenses, needs, chosen + [some(Size(at))]))
+  }
+
+  least
+}
+
+fn small_office(seed: u64) -> Problem {
+  var dice = random.new(seed), office = Problem { licenses: [], needs: [] }
+  for _ in 0..1 + dice.below(4) {
+    (seats, edition, covers_older) = (1 + dice.below(2), dice.below(3), dice.below(2) == 0)
+    office.licenses.push(
+      if dice.below(2) == 0 {
+        people(seats, edition, covers_older)
+      } else {
+        machines(seats, edition, covers_older)
+      }
+    )
+  }
+
+  for at in 0..3 + dice.below(5) {
+    user: Int? = if dice.below(5) == 0 { none } else { dice.below(3) }
+    pin: Size? = if dice.below(5) == 0 { dice.below(4) } else { none }
+    office.needs.push(need(dice.below(3), user, pin))
+    if office.bad_pin() is not none { office.needs[at].pin = none }
+  }
+
+  office
+}
+
+test "the shortfall is the least of any assignment, from any start" (seed: u64) {
+  Problem { licenses, needs } = small_office(seed)
+  var dice = random.new(seed)
+  previous = List<Size?>.filled_by(dice.below(needs.size + 1), _ => dice.below(licenses.size))
+  least = least_uncovered(licenses, needs, [])
+
+  (plan, doubt) = planned(licenses, needs, previous)
+  expect is_lawful(licenses, needs, plan)
+  expect (uncovered(plan), doubt) == (least, 0)
+  expect planned(licenses, needs, previous: plan).0 == plan
+
+  // A search that's cut short says by how much it may have missed.
+  (hasty, hasty_doubt) = planned(licenses, needs, previous, effort: 1)
+  expect uncovered(hasty) - hasty_doubt <= least <= uncovered(hasty)
+}
+
+fn large_office(seed: u64, staff: Int) -> Problem {
+  var dice = random.new(seed), office = Problem { licenses: [], needs: [] }
+  editions = 1 + dice.below(4)
+  for user in 0..staff {
+    usual = dice.below(editions)
+    for _ in 0..[1, 1, 1, 1, 1, 1, 2, 2, 2, 3][dice.below(10)] {
+      edition = if dice.below(3) == 0 { dice.below(editions) } else { usual }
+      office.needs.push(need(edition, if user % 10 == 0 { none } else { user }))
+    }
+  }
+
+  purchases = 1 + dice.below(7)
+  for _ in 0..purchases {
+    (seats, edition, covers_older) =
+      (1 + dice.below(2 * staff / purchases), dice.below(editions), dice.below(2) == 0)
+    office.licenses.push(
+      if dice.below(2) == 0 {
+        people(seats, edition, covers_older)
+      } else {
+        machines(seats, edition, covers_older)
+      }
+    )
+  }
+
+  office
+}
+
+// One user's flexible seat was once taken to cover the next user too.
+test "a user's last, lone need doesn't confuse the search" {
+  Problem { licenses, needs } = small_office(5238696579779405607)
+  (plan, doubt) = planned(licenses, needs)
+  expect (uncovered(plan), doubt) == (least_uncovered(licenses, needs, []), 0)
+}
+
+test "tangled offices of 30 people are solved beyond doubt" {
+  Problem { licenses, needs } = large_office(u64(each(0..40)), 30)
+  (plan, doubt) = planned(licenses, needs)
+  expect is_lawful(licenses, needs, plan) and doubt == 0
+}
