@@ -1,0 +1,11 @@
+import ./office { flex, named, old_box, on_ann_desk, on_ann_laptop, on_bo_desk, on_lobby }
+import ./refusals { refusal }
+
+test "wishes that overbook a purchase are overruled" {
+  records = office.small_office()
+  if refusal(records) is some(found) { fail found }
+  coverage = Coverage(records, Map.of(records.installations.keys(), id => (id, named)))
+  expect coverage.covered_by(named) == [on_ann_desk, on_ann_laptop]
+  expect coverage.purchase_for(on_bo_desk) == flex and coverage.purchase_for(on_lobby) == old_box
+  expect coverage.seats_used(named) == 1 and coverage.shortfall() == 0
+}

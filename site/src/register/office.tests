@@ -1,0 +1,70 @@
+// A small office for tests, whose answers can be worked out by hand.
+//
+// Ann has Draw 2020 on her desk and Draw 2024 on her laptop, Bo has 2024, and the shared lobby
+// computer has 2020. "Named" is one person's seat and "Flex" one machine's, both for 2024 or older.
+// "Old" is one machine's seat for 2020. The only way to cover all four is Named for Ann, Flex for
+// Bo and Old for the lobby.
+import ./records {
+  Computer, ComputerId, Edition, EditionId, Installation, InstallationId, Person, PersonId, Program,
+  ProgramId, Purchase, PurchaseId, Records, Software,
+}
+
+pub const draw = ProgramId(1)
+pub const draw_2020 = Software { program: draw, edition: EditionId(2) }
+pub const draw_2024 = Software { program: draw, edition: EditionId(1) }
+pub const ann = PersonId(2)
+pub const bo = PersonId(3)
+pub const ann_desk = ComputerId(4)
+pub const ann_laptop = ComputerId(5)
+pub const bo_desk = ComputerId(6)
+pub const lobby = ComputerId(7)
+pub const named = PurchaseId(8)
+pub const flex = PurchaseId(9)
+pub const old_box = PurchaseId(10)
+pub const on_ann_desk = InstallationId(11)
+pub const on_ann_laptop = InstallationId(12)
+pub const on_bo_desk = InstallationId(13)
+pub const on_lobby = InstallationId(14)
+
+pub fn small_office() -> Records {
+  var office = Records { last_id: 14 }
+  editions: List<Edition> = [
+    Edition { id: draw_2020.edition, name: "2020" },
+    Edition { id: draw_2024.edition, name: "2024" },
+  ]
+  office.programs[draw] = Program { name: "Draw", editions }
+  office.people[ann] = Person { name: "Ann", team: "Design" }
+  office.people[bo] = Person { name: "Bo", team: "Sales" }
+  office.computers[ann_desk] = Computer { name: "Ann-desk", user: ann }
+  office.computers[ann_laptop] = Computer { name: "Ann-laptop", user: ann }
+  office.computers[bo_desk] = Computer { name: "Bo-desk", user: bo }
+  office.computers[lobby] = Computer { name: "Lobby" }
+  office.purchases[named] = Purchase {
+    name: "Named",
+    software: draw_2024,
+    basis: :per_person,
+    seats: 1,
+    covers_older: true,
+  }
+
+  office.purchases[flex] = Purchase {
+    name: "Flex",
+    software: draw_2024,
+    basis: :per_machine,
+    seats: 1,
+    covers_older: true,
+  }
+
+  office.purchases[old_box] = Purchase {
+    name: "Old",
+    software: draw_2020,
+    basis: :per_machine,
+    seats: 1,
+  }
+
+  office.installations[on_ann_desk] = Installation { computer: ann_desk, software: draw_2020 }
+  office.installations[on_ann_laptop] = Installation { computer: ann_laptop, software: draw_2024 }
+  office.installations[on_bo_desk] = Installation { computer: bo_desk, software: draw_2024 }
+  office.installations[on_lobby] = Installation { computer: lobby, software: draw_2020 }
+  office
+}

@@ -1,0 +1,96 @@
+// Everything that the manager has entered.
+import json { Json }
+import time
+import ../engine/terms { Basis }
+
+pub type ProgramId = distinct Int
+pub type EditionId = distinct Int
+pub type PersonId = distinct Int
+pub type ComputerId = distinct Int
+pub type PurchaseId = distinct Int
+pub type InstallationId = distinct Int
+
+pub type Seats = Int where 1 <= it <= 1_000_000, "Enter a number from 1 to 1,000,000."
+
+// Its id only tells it from its program's other editions.
+pub data Edition is Json { key id: EditionId, name: Text }
+
+// The editions go from oldest to newest.
+pub data Program is Json { name: Text, editions: List<Edition> }
+
+// One edition of one program.
+pub data Software is Json { program: ProgramId, edition: EditionId }
+
+pub data Person is Json { name: Text, team: Text = "" }
+
+// A computer with no user is shared.
+pub data Computer is Json { name: Text, user: PersonId? = none }
+
+pub data Purchase is Json {
+  name: Text,
+  software: Software,
+  basis: Basis,
+  seats: Seats,
+  covers_older: Bool = false,
+  bought_on: time.Date? = none,
+  notes: Text = "",
+}
+
+pub data Installation is Json { computer: ComputerId, software: Software }
+
+// A search, filter and order for the table of installations.
+pub data SavedView is Json { key name: Text, search: Text = "", filter: Text = "", sort: Text = "" }
+
+pub data Records is Json {
+  programs: Map<ProgramId, Program> = Map(),
+  people: Map<PersonId, Person> = Map(),
+  computers: Map<ComputerId, Computer> = Map(),
+  purchases: Map<PurchaseId, Purchase> = Map(),
+  installations: Map<InstallationId, Installation> = Map(),
+  pins: Map<InstallationId, PurchaseId> = Map(),
+  views: List<SavedView> = [],
+  last_id: Int = 0,
+}
+
+pub fn Records.edition_number(self, software: Software) -> Size? {
+  (try @programs.get(software.program)).editions.find_where(
+    edition => edition.id == software.edition
+  )
+}
+
+pub fn Records.edition_name(self, software: Software) -> Str {
+  @programs[software.program].editions[@known_edition(software)].name
+}
+
+pub fn Records.known_edition(self, software: Software) -> Size {
+  @edition_number(software) else panic("a register names only editions that it has")
+}
+
+pub fn Records.title(self, software: Software) -> Text {
+  "{@programs[software.program].name} {@edition_name(software)}"
+}
+
+pub fn Records.describe(self, id: InstallationId) -> Text {
+  installation = @installations[id]
+  "{@title(installation.software)} on {@computers[installation.computer].name}"
+}
+
+pub fn Records.user_of(self, installation: Installation) -> PersonId? {
+  @computers.get(installation.computer)?.user
+}
+
+pub fn Records.computers_of(self, person: PersonId) -> List<ComputerId> {
+  @computers.filter((_, computer) => computer.user == person).keys()
+}
+
+pub fn Records.installed(self, is_wanted: fn(Installation) -> Bool) -> List<InstallationId> {
+  @installations.filter_map((id, installation) => if is_wanted(installation) {
+    some(id)
+  } else {
+    none
+  })
+}
+
+pub fn Records.purchases_of(self, program: ProgramId) -> List<PurchaseId> {
+  @purchases.filter((_, purchase) => purchase.software.program == program).keys()
+}
