@@ -52,6 +52,11 @@ pub data Records is Json {
   last_id: Int = 0,
 }
 
+pub fn Records.new_id(edit self) -> Int {
+  @last_id += 1
+  @last_id
+}
+
 pub fn Records.edition_number(self, software: Software) -> Size? {
   (try @programs.get(software.program)).editions.find_where(
     edition => edition.id == software.edition

@@ -5,6 +5,7 @@ import ./records { Installation, Records }
 
 pub type Refusal =
   | gone
+  | damaged
   | blank_name
   | name_taken(Text)
   | no_editions
@@ -16,6 +17,7 @@ pub type Refusal =
 pub fn Refusal.message(self) -> Text {
   match self {
     :gone => "That refers to something that is no longer in the register."
+    :damaged => "The records' numbers are out of order."
     :blank_name => "A name can't be blank."
     :name_taken(name) => "The name “{name}” is already in use."
     :no_editions => "A program needs at least one edition."
@@ -41,10 +43,20 @@ pub spec fn pins_are_linked(records: Records) -> Bool {
 pub fn refusal(records: Records) -> Refusal? {
   claim if result is none { pins_can_be_kept(records) }
 
+  if could_reuse_an_id(records) { return :damaged }
   if bad_link(records) is some(found) { return found }
   if bad_name(records) is some(found) { return found }
   if repeated_installation(records) is some(found) { return found }
   bad_pin(records)
+}
+
+// In a file that was edited by hand, the next record might otherwise replace an existing one.
+fn could_reuse_an_id(records: Records) -> Bool {
+  records.programs.any((id, _) => Int(id) > records.last_id)
+    or records.people.any((id, _) => Int(id) > records.last_id)
+    or records.computers.any((id, _) => Int(id) > records.last_id)
+    or records.purchases.any((id, _) => Int(id) > records.last_id)
+    or records.installations.any((id, _) => Int(id) > records.last_id)
 }
 
 fn bad_link(records: Records) -> Refusal? {

@@ -1,0 +1,134 @@
+// Each thing that the manager can do to the records.
+import ./records {
+  Computer, ComputerId, EditionId, Installation, InstallationId, Person, PersonId, Program,
+  ProgramId, Purchase, PurchaseId, Records, SavedView, Software,
+}
+import ./refusals { Refusal }
+
+// A record that's saved with no id is added.
+pub type Change =
+  | save_program(ProgramId?, Program)
+  | save_person(PersonId?, Person)
+  | save_computer(ComputerId?, Computer)
+  | save_purchase(PurchaseId?, Purchase)
+  | install(Software, List<ComputerId>)
+  | change_edition(InstallationId, EditionId)
+  | pin(InstallationId, PurchaseId)
+  | unpin(InstallationId)
+  | uninstall(InstallationId)
+  | remove_program(ProgramId)
+  | remove_computer(ComputerId)
+  | remove_purchase(PurchaseId)
+  | depart(Departure)
+  | save_view(SavedView)
+  | remove_view(name: Text)
+
+// What becomes of a departing person's computer.
+pub type Fate = wiped | shared | handed_to(PersonId)
+
+// A computer with no fate is wiped. `released` has the pins that the manager agreed to give up.
+pub data Departure {
+  person: PersonId,
+  fates: Map<ComputerId, Fate> = Map(),
+  released: List<InstallationId> = [],
+}
+
+// Whether the manager is asking for this very pin to change.
+pub spec fn Change.names_pin(self, id: InstallationId) -> Bool {
+  match self {
+    :pin(named, _) | :unpin(named) => named == id
+    :depart(departure) => departure.released.has(id)
+    else => false
+  }
+}
+
+// A pin lasts as long as its installation, unless the change names it.
+pub spec fn Change.spares_pins(self, before: Records, after: Records) -> Bool {
+  every id, purchase in before.pins {
+    after.pins.get(id) == purchase or not after.installations.has(id) or @names_pin(id)
+  }
+}
+
+// The result may be one that a register refuses.
+pub fn Change.apply(self, edit records: Records) fails Refusal {
+  claim if succeeds { @spares_pins(old records, records) }
+  claim if succeeds and self is :pin(id, purchase) { records.pins.get(id) == purchase }
+
+  if @edits_missing_record(records) { fail Refusal.gone }
+  match self {
+    :save_program(id, program) => records.programs[id else ProgramId(records.new_id())] = program
+    :save_person(id, person) => records.people[id else PersonId(records.new_id())] = person
+    :save_computer(id, computer) =>
+      records.computers[id else ComputerId(records.new_id())] = computer
+    :save_purchase(id, purchase) =>
+      records.purchases[id else PurchaseId(records.new_id())] = purchase
+    :install(software, computers) => install(edit records, software, computers)
+    :change_edition(id, edition) => records.installations[id].software.edition = edition
+    :pin(id, purchase) => records.pins[id] = purchase
+    :unpin(id) => records.pins.swap_remove(id)
+    :uninstall(id) => uninstall(edit records, [id])
+    :remove_program(id) => {
+      uninstall(edit records, records.installed(it => it.software.program == id))
+      records.purchases.retain((_, purchase) => purchase.software.program != id)
+      records.programs.swap_remove(id)
+    }
+    :remove_computer(id) => {
+      uninstall(edit records, records.installed(it => it.computer == id))
+      records.computers.swap_remove(id)
+    }
+    :remove_purchase(id) => records.purchases.retain((other, _) => other != id)
+    :depart(departure) => departure.apply(edit records)
+    :save_view(saved) => records.views.push(saved)
+    :remove_view(name) => records.views.retain(saved => saved.name != name)
+  }
+}
+
+// A form can outlive its record, if that's removed in another tab.
+fn Change.edits_missing_record(self, records: Records) -> Bool {
+  match self {
+    :save_program(some(id), _) => not records.programs.has(id)
+    :save_person(some(id), _) => not records.people.has(id)
+    :save_computer(some(id), _) => not records.computers.has(id)
+    :save_purchase(some(id), _) => not records.purchases.has(id)
+    :change_edition(id, _) => not records.installations.has(id)
+    :depart(departure) => not records.people.has(departure.person)
+    else => false
+  }
+}
+
+fn install(edit records: Records, software: Software, computers: [ComputerId]) {
+  claim identical(records.pins, (old records).pins)
+
+  for computer in computers {
+    records.installations[InstallationId(records.new_id())] = Installation { computer, software }
+  }
+}
+
+fn uninstall(edit records: Records, ids: [InstallationId]) {
+  claim every id, purchase in (old records).pins {
+    records.pins.get(id) == purchase or not records.installations.has(id)
+  }
+
+  records.installations.retain((id, _) => not ids.has(id))
+  records.pins.retain((id, _) => not ids.has(id))
+}
+
+fn Departure.fate(self, computer: ComputerId) -> Fate { @fates.get(computer) else :wiped }
+
+fn Departure.apply(self, edit records: Records) {
+  wiped = records.computers_of(@person).filter(id => @fate(id) == :wiped)
+  uninstall(edit records, records.installed(it => wiped.has(it.computer)))
+  records.pins.retain((id, _) => not @released.has(id))
+  records.people.swap_remove(@person)
+  for id in records.computers_of(@person) {
+    records.computers[id].user = if @fate(id) is :handed_to(heir) { heir } else { none }
+  }
+}
+
+// The pins that hold the person's own seats, on computers that keep their programs.
+pub fn Departure.personal_pins(self, records: Records) -> List<InstallationId> {
+  kept = records.computers_of(@person).filter(id => @fate(id) != :wiped)
+  records.installed(it => kept.has(it.computer)).filter(id => {
+    records.pins.get(id) is some(pin) and records.purchases[pin].basis == :per_person
+  })
+}

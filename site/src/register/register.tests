@@ -1,0 +1,102 @@
+import ./changes { Departure, Fate }
+import ./office {
+  ann, ann_desk, ann_laptop, bo, bo_desk, draw, draw_2020, draw_2024, flex, lobby, named, old_box,
+  on_ann_desk, on_bo_desk, on_lobby,
+}
+import ./records { Computer, Person, Program, Purchase, PurchaseId }
+
+fn office_after(changes: [Change]) -> Register {
+  var register = Register(office.small_office())
+  for change in changes { register = register.after(change) }
+  register
+}
+
+fn covering(register: Register) -> List<PurchaseId?> {
+  coverage = register.coverage()
+  register.records.installations.keys().map(id => coverage.purchase_for(id))
+}
+
+test "the small office is covered in the one way that it can be" {
+  expect covering(office_after([])) == [named, named, flex, old_box]
+}
+
+test "a pin holds even when it costs coverage, and unpinning wins that back" {
+  pinned = office_after([:pin(on_lobby, flex)])
+  expect covering(pinned) == [named, named, none, flex]
+  expect covering(pinned.after(:unpin(on_lobby))) == [named, named, flex, old_box]
+}
+
+test "a change that would break a pin is refused" {
+  pinned = office_after([:pin(on_lobby, flex), :pin(on_ann_desk, named)])
+  lobby_pin = Refusal.pin_would_break("Draw 2020 on Lobby")
+  narrowed = Purchase { ..pinned.records.purchases[flex], covers_older: false }
+  reordered = Program { name: "Draw", editions: pinned.records.programs[draw].editions.reversed() }
+  cases: List<(Change, Refusal)> = [
+    (:remove_purchase(flex), lobby_pin),
+    (:save_purchase(flex, narrowed), lobby_pin),
+    (:save_program(draw, reordered), :pin_would_break("Draw 2020 on Ann-desk")),
+    (:save_computer(ann_desk, Computer { name: "Spare" }), :pin_would_break("Draw 2020 on Spare")),
+    (:pin(on_bo_desk, flex), :overbooked("Flex", 2, 1)),
+    (:pin(on_bo_desk, named), :overbooked("Named", 2, 1)),
+  ]
+  for (change, reason) in cases { expect refusal_of(pinned, change) == reason }
+}
+
+fn refusal_of(register: Register, change: Change) -> Refusal? {
+  _ = register.after(change) catch reason { return reason }
+  none
+}
+
+test "records that make no sense are refused" {
+  register = office_after([])
+  newest_only = Program { name: "Draw", editions: register.records.programs[draw].editions[1..] }
+  cases: List<(Change, Refusal)> = [
+    (:save_person(none, Person { name: "ANN" }), :name_taken("ANN")),
+    (:save_person(bo, Person { name: " " }), :blank_name),
+    (:install(draw_2020, [lobby]), :installed_twice("Draw 2020 on Lobby")),
+    (:save_program(draw, newest_only), :edition_in_use),
+    (:save_program(none, Program { name: "Paint", editions: [] }), :no_editions),
+  ]
+  for (change, reason) in cases { expect refusal_of(register, change) == reason }
+
+  without_bo = register.after(:depart(Departure { person: bo }))
+  expect refusal_of(without_bo, :save_person(bo, Person { name: "Bo" })) == :gone
+  expect Register(Records { ..office.small_office(), last_id: 13 }) fails :damaged
+}
+
+test "a departing person's pin has to be released by name" {
+  pinned = office_after([:pin(on_ann_desk, named)])
+  fates = Map.of_pairs([(ann_desk, Fate.shared), (ann_laptop, Fate.handed_to(bo))])
+  expect pinned.after(:depart(Departure { person: ann, fates })) fails :pin_would_break(_)
+
+  left = pinned.after(:depart(Departure { person: ann, fates, released: [on_ann_desk] }))
+  expect covering(left) == [flex, named, named, old_box]
+}
+
+type Step = install | uninstall | pin | resize | hand_over | depart
+
+fn change_for(records: Records, step: Step, a: u8, b: u8) -> Change? {
+  computer = [ann_desk, ann_laptop, bo_desk, lobby][a % 4]
+  (purchase, person) = ([named, flex, old_box][b % 3], [ann, bo][b % 2])
+  installation = records.installations.keys().get(a % 6)
+  match step {
+    :install => :install([draw_2020, draw_2024][b % 2], [computer])
+    :uninstall => :uninstall(try installation)
+    :pin => :pin(try installation, purchase)
+    :resize =>
+      :save_purchase(purchase, Purchase { ..records.purchases[purchase], seats: 1 + a % 3 })
+    :hand_over => :save_computer(computer, Computer { ..records.computers[computer], user: person })
+    :depart => :depart(Departure { person, fates: Map.of_pairs([(computer, Fate.shared)]) })
+  }
+}
+
+test "the shortfall doesn't depend on history, and survives saving" (steps: List<(Step, u8, u8)>) {
+  var register = office_after([])
+  for (step, a, b) in steps {
+    change = change_for(register.records, step, a, b) else continue
+    register = register.after(change) catch _ { continue }
+    expect register.coverage().shortfall() == Register(register.records).coverage().shortfall()
+  }
+
+  expect covering(json.decode<Register>(json.encode(register))) == covering(register)
+}
