@@ -52,8 +52,9 @@ fn stacks_of(problem: Problem) -> List<Stack> {
   stacks
 }
 
-// The seat that a stack is given, if any.
-type Grant = nothing | exact | flexible
+// The seat that a stack is given, if any. The earlier case wins a tie, since sharing leaves more
+// seats spare.
+type Grant = exact | flexible | nothing
 
 // What's left after a grant for each stack so far. `is_user_covered` says that the next stack's
 // user already has a flexible seat.

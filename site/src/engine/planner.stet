@@ -20,16 +20,27 @@ pub fn replan(
 
   previous = open.map(at => wishes[at])
 
-  var plan = arrange(rest, bundles_in(rest, previous), previous), floor = 0
-  if uncovered(plan) > 0 {
-    choice = bundles.choose(rest, effort)
-    other = arrange(rest, choice.bundles, previous)
-    if uncovered(other) < uncovered(plan) { plan = other }
-    floor = choice.floor
-  }
+  choice = bundles.choose(rest, effort)
+  searched = arrange(rest, choice.bundles, previous)
+  kept = arrange(rest, bundles_in(rest, previous), previous)
+  plan = if is_worth_moving(rest, kept, searched) { searched } else { kept }
 
   for index, at in open { wishes[at] = plan[index] }
-  uncovered(plan) - floor
+  uncovered(plan) - choice.floor
+}
+
+// A move has to cover more, or else free a seat while the same needs stay covered.
+fn is_worth_moving(problem: Problem, from: [Size?], to: [Size?]) -> Bool {
+  covers_the_same = from.map(license => license is none) == to.map(license => license is none)
+  if covers_the_same {
+    seats_saved(problem, to) > seats_saved(problem, from)
+  } else {
+    uncovered(to) < uncovered(from)
+  }
+}
+
+fn seats_saved(problem: Problem, plan: [Size?]) -> Int {
+  bundles_in(problem, plan).sum(bundle => bundle.size - 1)
 }
 
 fn uncovered(plan: [Size?]) -> Int { plan.count(license => license is none) }

@@ -34,6 +34,11 @@ test "the flexible seat is the one that's left spare" {
   expect planned([machines(1, edition: 1, covers_older: true), machines(1)], [need()]).0 == [1]
 }
 
+test "one per-person seat takes the place of two per-machine ones" {
+  expect planned([machines(2), people(1)], [need(user: 1), need(user: 1)], previous: [0, 0]).0
+    == [1, 1]
+}
+
 test "a newcomer doesn't take the seat of someone who has one" {
   expect planned([machines(1)], [need(), need()], previous: [none, 0]).0 == [none, 0]
 }
