@@ -50,6 +50,7 @@ pub data Records is Json {
   pins: Map<InstallationId, PurchaseId> = Map(),
   views: List<SavedView> = [],
   last_id: Int = 0,
+  is_sample: Bool = false,
 }
 
 pub fn Records.new_id(edit self) -> Int {

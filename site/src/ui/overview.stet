@@ -1,0 +1,72 @@
+import ../register/standing { Standing, standings }
+import ../store
+import ./layout { Layout }
+import ./parts { Meter }
+
+view Overview(program: Int? = none) at "/" in Layout {
+  live programs = standings(store.coverage)
+  live shown = @programs.first_where(it => Int(it.program) == program) else @programs.first()
+
+  <title>"License Register"</title>
+  <main class="overview">
+    <Headline programs={@programs}/>
+    if @shown is some(shown) {
+      <div class="programs">
+        <nav aria-label="Programs">
+          for standing in @programs {
+            <ProgramLink standing={standing} is_current={standing.program == shown.program}/>
+          }
+        </nav>
+      </div>
+    }
+  </main>
+}
+
+view Headline(programs: [Standing]) {
+  live installed = store.records.installations.size
+  live short = store.coverage.shortfall()
+
+  <header>
+    <hgroup>
+      <h1>
+        if @installed == 0 {
+          "Nothing is installed yet"
+        } else if @short == 0 {
+          "Every installation is covered"
+        } else {
+          <em>{@short.with_noun("installation", "installations")}</em>
+          if @short == 1 { " has no license" } else { " have no license" }
+        }
+      </h1>
+      if @short > 0 {
+        <p>"That's after moving flexible licenses around to make room."</p>
+      }
+    </hgroup>
+    <dl class="figures">
+      <div><dt>"Installed"</dt><dd>{@installed.with_commas()}</dd></div>
+      <div><dt>"Covered"</dt><dd>{(@installed - @short).with_commas()}</dd></div>
+      <div><dt>"Spare seats"</dt><dd>{programs.sum(it => it.spare).with_commas()}</dd></div>
+      <div><dt>"Pinned"</dt><dd>{store.records.pins.size.with_commas()}</dd></div>
+    </dl>
+  </header>
+}
+
+view ProgramLink(standing: Standing, is_current: Bool) {
+  live covered = standing.installed - standing.uncovered
+
+  <a
+    class="program"
+    href="/?program={Int(standing.program)}"
+    aria-current={if is_current { "true" }}
+  >
+    <strong>{standing.name}</strong>
+    if standing.uncovered > 0 {
+      <span class="badge danger">"{standing.uncovered} short"</span>
+    }
+    <Meter filled={@covered} total={standing.installed} is_gap={true}/>
+    <small>
+      "{@covered} of {standing.installed} covered"
+      if standing.spare > 0 { " · {standing.spare} spare" }
+    </small>
+  </a>
+}
