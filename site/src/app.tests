@@ -17,3 +17,17 @@ test "a first visit shows the sample office, with the shortest programs first" {
     "19 of 19 covered · 1 spare",
   ]
 }
+
+test "the diagram shows what covers each edition of the chosen program" {
+  tab = open_tab("/")
+  tab.click(css(".program strong", text: "Pixelwright"))
+  expect tab.texts(css(".sources strong")) == ["Design team plan", "No license"]
+  expect tab.texts(css(".sources small")) == ["4 of 5 people · Pro or older", "1 installation"]
+  expect tab.texts(css(".targets strong")) == ["Pro", "Standard"]
+  expect tab.texts(css(".targets small")) == ["5 installed", "2 installed"]
+  expect tab.count(css(".diagram path.per-person")) == 2
+
+  // The last of Standard's two installations is the one that's left over.
+  expect tab.attribute(css(".diagram path.uncovered"), "d")
+    == "M0 128 C50 128 50 132 100 132 V148 C50 148 50 144 0 144 Z"
+}

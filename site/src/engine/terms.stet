@@ -8,6 +8,8 @@ pub table Basis | label: Str    | one: Str  | many: Str {
 
 pub Basis is Json
 
+pub fn Basis.count(self, seats: Int) -> Text { seats.with_noun(@one, @many) }
+
 // A purchase. A program's editions are numbered from the oldest.
 pub data License { program: Int, edition: Size, covers_older: Bool, basis: Basis, seats: Size }
 

@@ -34,8 +34,8 @@ pub fn Coverage.purchase_for(self, id: InstallationId) -> PurchaseId? {
 
 pub fn Coverage.is_covered(self, id: InstallationId) -> Bool { @purchase_for(id) is not none }
 
-pub fn Coverage.count_uncovered(self, ids: [InstallationId]) -> Int {
-  ids.count(id => not @is_covered(id))
+pub fn Coverage.uncovered(self, ids: [InstallationId]) -> List<InstallationId> {
+  ids.filter(id => not @is_covered(id))
 }
 
 pub fn Coverage.shortfall(self) -> Int { @settlement.assignment.count(license => license is none) }

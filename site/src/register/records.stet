@@ -72,6 +72,10 @@ pub fn Records.known_edition(self, software: Software) -> Size {
   @edition_number(software) else panic("a register names only editions that it has")
 }
 
+pub fn Records.newest_first(self, program: ProgramId) -> List<Software> {
+  @programs[program].editions.reversed().map(edition => Software { program, edition: edition.id })
+}
+
 pub fn Records.title(self, software: Software) -> Text {
   "{@programs[software.program].name} {@edition_name(software)}"
 }

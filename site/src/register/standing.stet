@@ -13,7 +13,7 @@ pub fn standings(coverage: Coverage) -> List<Standing> {
       program: id,
       name: program.name,
       installed: installed.size,
-      uncovered: coverage.count_uncovered(installed),
+      uncovered: coverage.uncovered(installed).size,
       spare: records.purchases_of(id).sum(purchase => coverage.seats_spare(purchase)),
     }
   })

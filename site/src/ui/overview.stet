@@ -2,6 +2,7 @@ import ../register/standing { Standing, standings }
 import ../store
 import ./layout { Layout }
 import ./parts { Meter }
+import ./program_card { ProgramCard }
 
 view Overview(program: Int? = none) at "/" in Layout {
   live programs = standings(store.coverage)
@@ -17,6 +18,7 @@ view Overview(program: Int? = none) at "/" in Layout {
             <ProgramLink standing={standing} is_current={standing.program == shown.program}/>
           }
         </nav>
+        <ProgramCard id={shown.program} key={shown.program}/>
       </div>
     }
   </main>
