@@ -9,3 +9,8 @@
   --per-person: light-dark(#5b5bd6, #9d9df5);
   --uncovered: light-dark(#c9372c, #ff8577);
 }
+
+/* Names and their values, in two columns. */
+.facts { display: grid; grid-template-columns: 6rem 1fr; align-items: baseline; gap: 0.35rem 1rem; margin: 0; }
+.facts dt { color: var(--muted-foreground); font-weight: normal; }
+.facts :is(dt, dd) { margin: 0; white-space: pre-line; }

@@ -89,6 +89,8 @@ pub fn Records.user_of(self, installation: Installation) -> PersonId? {
   @computers.get(installation.computer)?.user
 }
 
+pub fn Records.person_name(self, id: PersonId?) -> Str { @people[id else return ""].name }
+
 pub fn Records.computers_of(self, person: PersonId) -> List<ComputerId> {
   @computers.filter((_, computer) => computer.user == person).keys()
 }
@@ -103,4 +105,10 @@ pub fn Records.installed(self, is_wanted: fn(Installation) -> Bool) -> List<Inst
 
 pub fn Records.purchases_of(self, program: ProgramId) -> List<PurchaseId> {
   @purchases.filter((_, purchase) => purchase.software.program == program).keys()
+}
+
+// The editions that a purchase covers, in words.
+pub fn Records.scope(self, purchase: Purchase) -> Text {
+  edition = @edition_name(purchase.software)
+  if purchase.covers_older { "{edition} or older" } else { edition }
 }

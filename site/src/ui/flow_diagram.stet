@@ -63,8 +63,7 @@ view SourceLabel(source: Node<PurchaseId?>) {
       <strong>{purchase.name}</strong>
       <small>
         "{store.coverage.seats_used(id)} of {purchase.basis.count(purchase.seats)} · "
-        {store.records.edition_name(purchase.software)}
-        if purchase.covers_older { " or older" }
+        {store.records.scope(purchase)}
       </small>
     } else {
       <strong>"No license"</strong>

@@ -1,0 +1,52 @@
+// Why an installation is covered as it is.
+import ../engine/terms { Mismatch }
+import ./coverage { Coverage }
+import ./problem { license_of, need_of }
+import ./records { InstallationId, PurchaseId }
+
+// How a purchase stands toward an installation.
+pub type Fit = covering | spare(Int) | full | unsuited(Mismatch)
+
+pub data Offer { key purchase: PurchaseId, fit: Fit }
+
+// Each purchase of the installation's program, with those that could cover it first.
+pub fn offers_for(coverage: Coverage, id: InstallationId) -> List<Offer> {
+  purchases = coverage.records.purchases_of(coverage.records.installations[id].software.program)
+  offers = purchases.map(purchase => Offer { purchase, fit: fit_of(coverage, purchase, id) })
+  offers.sorted_by(offer => offer.fit is :unsuited(_))
+}
+
+fn fit_of(coverage: Coverage, purchase: PurchaseId, id: InstallationId) -> Fit {
+  if coverage.purchase_for(id) == purchase { return :covering }
+  license = license_of(coverage.records, coverage.records.purchases[purchase])
+  if license.mismatch(need_of(coverage.records, id)) is some(mismatch) {
+    return :unsuited(mismatch)
+  }
+
+  spare = coverage.seats_spare(purchase)
+  if spare > 0 { :spare(spare) } else { :full }
+}
+
+pub fn Fit.summary(self) -> Text {
+  match self {
+    :covering => "Covers it now"
+    :spare(seats) => "{seats.with_noun("seat", "seats")} spare"
+    :full => "Every seat is in use"
+    :unsuited(:other_program) => "For another program"
+    :unsuited(:too_new) => "For an older edition"
+    :unsuited(:too_old) => "Only for a newer edition"
+    :unsuited(:no_user) => "Can't cover a shared computer"
+  }
+}
+
+pub fn why_uncovered(offers: [Offer]) -> Text {
+  if offers.is_empty() {
+    "Nothing has been bought for this program."
+  } else if offers.any(offer => offer.fit is not :unsuited(_)) {
+    "Every seat that could cover it is pinned or needed elsewhere."
+  } else if offers.any(offer => offer.fit == :unsuited(:no_user)) {
+    "This edition's licenses are all per person, and this computer has no user."
+  } else {
+    "No purchase covers this edition."
+  }
+}

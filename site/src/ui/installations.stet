@@ -1,0 +1,121 @@
+import fields
+import extra/data_table { FilterOption, Query, column }
+import ../register/records { InstallationId }
+import ../store
+import ./installation_pane { InstallationPane }
+import ./layout { Layout }
+import ./list_screen { ListScreen, RowLink }
+import ./parts { CoveredBy }
+
+pub type Status = uncovered | covered | pinned
+
+pub data InstallationRow {
+  id: Int,
+  software: Text,
+  program: Text,
+  computer: Text,
+  user: Text,
+  purchase: Text,
+  status: Status,
+}
+
+pub InstallationRow is fields.Fields
+
+const statuses: List<FilterOption> = [
+  FilterOption { value: "uncovered", label: "Uncovered" },
+  FilterOption { value: "covered", label: "Covered automatically" },
+  FilterOption { value: "pinned", label: "Pinned by hand" },
+]
+
+live rows = store.records.installations.keys().map(id => row_of(id))
+
+live programs = store.records.programs.map((id, program) => FilterOption {
+  value: "{Int(id)}",
+  label: program.name,
+})
+
+live columns = [
+  column("software", "Program"),
+  column("computer", "Computer"),
+  column("user", "User"),
+  column("purchase", "Covered by"),
+  column("status", "Status", options: statuses, hidden: true, searchable: false),
+  column("program", "Programs", options: @programs, hidden: true, searchable: false),
+]
+
+fn row_of(id: InstallationId) -> InstallationRow {
+  records = store.records
+  installation = records.installations[id]
+  purchase = store.coverage.purchase_for(id)
+  InstallationRow {
+    id: Int(id),
+    software: records.title(installation.software),
+    program: "{Int(installation.software.program)}",
+    computer: records.computers[installation.computer].name,
+    user: records.person_name(records.user_of(installation)),
+    purchase: purchase.map(it => records.purchases[it].name) else "",
+    status: if purchase is none {
+      :uncovered
+    } else if records.pins.has(id) {
+      :pinned
+    } else {
+      :covered
+    },
+  }
+}
+
+view Installations(
+  open: Int? = none,
+  edit search: Text = "",
+  edit filter: Text = "",
+  edit sort: Text = "",
+  edit page: Int = 1,
+  edit page_size: Int = 25,
+) at "/installations" in Layout {
+  live query = Query {
+    search: @search,
+    filter: @filter,
+    sort: @sort,
+    page: @page,
+    page_size: @page_size,
+  }
+
+  live table = data_table.table(
+    @rows,
+    row => "{row.id}",
+    @columns,
+    @query,
+    default_sort: "software,computer",
+    on.query: (@search, @filter, @sort, @page, @page_size) = value.parts(),
+  )
+  live opened = store.records.installations.keys().first_where(id => Int(id) == open)
+
+  <ListScreen title="Installations" is_open={@opened is not none}>
+    view detail() {
+      if @opened is some(id) { <InstallationPane id={id} key={id}/> }
+    }
+    <div class="row">
+      <data_table.Search table={@table}/>
+      <data_table.Filter table={@table} field="status"/>
+      <data_table.Filter table={@table} field="program"/>
+    </div>
+    <data_table.Table table={@table} label="Installations" empty="Nothing is installed yet.">
+      view cell(row, field) {
+        match field {
+          "software" => <RowLink
+            screen="installations"
+            id={row.id}
+            open={open}
+            aria-label="{row.software} on {row.computer}"
+          >
+            {row.software}
+          </RowLink>
+          "user" if row.user.is_empty() => <span class="muted">"Shared"</span>
+          "purchase" => <CoveredBy id={InstallationId(row.id)}/>
+          else => "{@table.cell_text(row, field)}"
+        }
+      }
+    </data_table.Table>
+    <data_table.Footer table={@table}/>
+  </ListScreen>
+}

@@ -1,0 +1,23 @@
+// What the page tests share. register/office.tests describes the small office.
+import json
+import test_tabs { BrowserTab, css, open_tab }
+import ../register/changes { Change }
+import ../register/office
+import ../register/register { Register }
+
+pub fn open_small_office(address: Str, changes: [Change] = []) -> BrowserTab {
+  var register = Register(office.small_office())
+  for change in changes { register = register.after(change) }
+  tab = open_tab("/")
+  tab.store(:unsent, "register", json.encode(register))
+  tab.visit(address)
+  tab
+}
+
+// Each row of the table, with its cells joined by " | ".
+pub fn rows(tab: BrowserTab) -> List<Text> {
+  tab.texts(css("tbody :is(td, th)"))
+    .chunks(tab.count(css("thead th")))
+    .list()
+    .map(cells => cells.join(" | "))
+}
