@@ -14,3 +14,8 @@
 .facts { display: grid; grid-template-columns: 6rem 1fr; align-items: baseline; gap: 0.35rem 1rem; margin: 0; }
 .facts dt { color: var(--muted-foreground); font-weight: normal; }
 .facts :is(dt, dd) { margin: 0; white-space: pre-line; }
+
+/* In their usual corner, toasts would cover the detail pane's buttons. */
+@media (min-width: 60rem) {
+  .toasts { --toasts-inset: auto auto 1rem 16.5rem; }
+}

@@ -1,9 +1,64 @@
-// The register that this browser keeps.
+// The register that this browser keeps. Every change goes through here, and can be undone.
 import storage
+import extra/undo { History }
+import widgets/toasts
+import ./register/changes { Change }
+import ./register/coverage { Coverage }
+import ./register/impact { Impact }
+import ./register/refusals { Refusal }
+import ./register/register { Register }
 import ./register/sample { sample_register }
 
-live saved = storage.slot("register", sample_register(), area: :unsent)
+// An undo after another tab's change would erase that change.
+live saved =
+  storage.slot("register", sample_register(), area: :unsent, on.outside_change: @history.clear())
 
-pub live register = @saved.value
-pub live coverage = @register.coverage()
-pub live records = @register.records
+var history = History<Register>.new(max_steps: 100)
+
+pub live current = @saved.value
+pub live coverage = @current.coverage()
+pub live records = @current.records
+pub live can_undo = @history.can_undo()
+pub live can_redo = @history.can_redo()
+
+// Makes a change, and says that it's `done` and what it did to coverage.
+pub fn try_change(change: Change, done: Str) fails Refusal {
+  before = @saved.change(it => {
+    after = it.after(change)
+    replace(edit it, after)
+  })
+
+  impact = Impact(before.coverage(), @coverage)
+  if before != @current { @history.record(before) }
+  is_worse = impact.short_after > impact.short_before
+  toasts.show(
+    "{done} {impact.news().join(" ")}".trim(),
+    kind: if is_worse { :warning } else { :success },
+  )
+}
+
+// The same, for a button that has no form in which to show a refusal.
+pub fn make(change: Change, done: Str) {
+  try_change(change, done) catch refusal {
+    toasts.show(refusal.message(), kind: :error, duration: 10s)
+  }
+}
+
+pub fn undo_change() {
+  var restored = copy @current
+  if not @history.undo(edit restored) { return }
+  @saved.set(restored)
+  toasts.show("Undone.", duration: 2s)
+}
+
+pub fn redo_change() {
+  var restored = copy @current
+  if not @history.redo(edit restored) { return }
+  @saved.set(restored)
+  toasts.show("Redone.", duration: 2s)
+}
+
+// The coverage that a change would lead to.
+pub fn preview(change: Change) -> Coverage? {
+  @current.after(change).coverage() catch _ { none }
+}

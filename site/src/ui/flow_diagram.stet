@@ -1,5 +1,6 @@
 // Draws a program's purchases on the left and its editions on the right, joined by what covers
 // what.
+import ../register/impact { installations }
 import ../register/flow { Flow, Node, Ribbon }
 import ../register/records { PurchaseId, Software }
 import ../store
@@ -67,7 +68,7 @@ view SourceLabel(source: Node<PurchaseId?>) {
       </small>
     } else {
       <strong>"No license"</strong>
-      <small>{source.installations.size.with_noun("installation", "installations")}</small>
+      <small>{installations(source.installations.size)}</small>
     }
   </div>
 }

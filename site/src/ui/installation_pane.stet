@@ -1,6 +1,6 @@
 import icons { Icon }
 import ../register/explanations { Offer, offers_for, why_uncovered }
-import ../register/records { InstallationId }
+import ../register/records { EditionId, InstallationId }
 import ../store
 import ./links { ComputerLink, PersonLink, PurchaseLink }
 import ./list_screen { DetailPane }
@@ -10,6 +10,11 @@ pub view InstallationPane(id: InstallationId) {
   offers = offers_for(store.coverage, id)
 
   <DetailPane title={store.records.title(installation.software)} screen="installations">
+    view buttons() {
+      <button class="ghost danger" on.click={store.make(:uninstall(id), "Uninstalled.")}>
+        <Icon name={icons.trash_2}/>"Uninstall"
+      </button>
+    }
     <dl class="facts">
       <dt>"Computer"</dt>
       <dd><ComputerLink id={installation.computer}/></dd>
@@ -21,13 +26,27 @@ pub view InstallationPane(id: InstallationId) {
           "Shared"
         }
       </dd>
+      <dt>"Edition"</dt>
+      <dd>
+        <select
+          aria-label="Edition"
+          value={Int(installation.software.edition)}
+          on.change={store.make(:change_edition(id, EditionId(value)), "Edition changed.")}
+        >
+          for software in store.records.newest_first(installation.software.program)
+              key software.edition {
+            <option value={Int(software.edition)}>{store.records.edition_name(software)}</option>
+          }
+        </select>
+      </dd>
     </dl>
     <Verdict id={id} offers={offers}/>
+    if store.records.pins.has(id) { <PinCost id={id}/> }
     if not offers.is_empty() {
       <section>
         <h3>"Purchases of this program"</h3>
         <ul class="list offers">
-          for offer in offers { <OfferRow offer={offer}/> }
+          for offer in offers { <OfferRow id={id} offer={offer}/> }
         </ul>
       </section>
     }
@@ -58,8 +77,37 @@ view Verdict(id: InstallationId, offers: [Offer]) {
   }
 }
 
-view OfferRow(offer: Offer) {
+view PinCost(id: InstallationId) {
+  unpinned = store.preview(:unpin(id)) else return
+  cost = store.coverage.shortfall() - unpinned.shortfall()
+
+  if cost > 0 {
+    <p class="alert warning">"Without this pin, {cost} more would be covered."</p>
+  }
+}
+
+view OfferRow(id: InstallationId, offer: Offer) {
+  live name = store.records.purchases[offer.purchase].name
+  live is_pinned = store.records.pins.get(id) == offer.purchase
+
+  fn toggle_pin() {
+    if @is_pinned {
+      store.make(:unpin(id), "Unpinned.")
+    } else {
+      store.make(:pin(id, offer.purchase), "Pinned to {@name}.")
+    }
+  }
+
   <li class.muted={offer.fit is :unsuited(_)}>
-    <div>{store.records.purchases[offer.purchase].name}<small>{offer.fit.summary()}</small></div>
+    <div>{@name}<small>{offer.fit.summary()}</small></div>
+    if offer.fit is not :unsuited(_) {
+      <button
+        class="small"
+        aria-label={if @is_pinned { "Unpin" } else { "Pin to {@name}" }}
+        on.click={toggle_pin()}
+      >
+        if @is_pinned { <Icon name={icons.pin_off}/>"Unpin" } else { <Icon name={icons.pin}/>"Pin" }
+      </button>
+    }
   </li>
 }

@@ -1,9 +1,29 @@
 // The frame around every screen.
 import icons { Icon }
 import router
+import widgets/shortcuts { Command }
+import widgets/toasts
+import widgets/tooltips
+import ../store
+
+type Shortcut = undo | redo
+
+const commands: List<Command<Shortcut>> = [
+  Command { id: :undo, label: "Undo", keys: "mod+z" },
+  Command { id: :redo, label: "Redo", keys: "mod+shift+z" },
+]
 
 pub view Layout(children: view()) {
-  <div class="shell side">
+  var listener = shortcuts.Listener()
+
+  fn hear(key: KeyEvent) {
+    match @listener.press(key, commands) else return {
+      :undo => store.undo_change()
+      :redo => store.redo_change()
+    }
+  }
+
+  <div class="shell side" on.keydown={hear(event)}>
     <header>
       <a class="brand" href="/"><Icon name={icons.key_round}/>"License Register"</a>
       <nav aria-label="Screens">
@@ -12,9 +32,11 @@ pub view Layout(children: view()) {
           <Icon name={icons.app_window}/>"Installations"
         </ScreenLink>
       </nav>
-      <small class="muted wide-only">"Kept in this browser only."</small>
+      <Tools/>
     </header>
     children()
+    <toasts.ToastList/>
+    <tooltips.Tooltips/>
   </div>
 }
 
@@ -22,4 +44,27 @@ view ScreenLink(screen: Str, children: view()) {
   <a href="/{screen}" aria-current={if router.segments().join("/") == screen { "page" }}>
     children()
   </a>
+}
+
+view Tools() {
+  <div class="row">
+    <button
+      class="ghost icon"
+      aria-label="Undo"
+      data-tip="Undo"
+      disabled={not store.can_undo}
+      on.click={store.undo_change()}
+    >
+      <Icon name={icons.undo_2}/>
+    </button>
+    <button
+      class="ghost icon"
+      aria-label="Redo"
+      data-tip="Redo"
+      disabled={not store.can_redo}
+      on.click={store.redo_change()}
+    >
+      <Icon name={icons.redo_2}/>
+    </button>
+  </div>
 }

@@ -1,3 +1,4 @@
+import ../register/impact { installations }
 import ../register/standing { Standing, standings }
 import ../store
 import ./layout { Layout }
@@ -36,7 +37,7 @@ view Headline(programs: [Standing]) {
         } else if @short == 0 {
           "Every installation is covered"
         } else {
-          <em>{@short.with_noun("installation", "installations")}</em>
+          <em>{installations(@short)}</em>
           if @short == 1 { " has no license" } else { " have no license" }
         }
       </h1>

@@ -21,3 +21,6 @@ pub fn rows(tab: BrowserTab) -> List<Text> {
     .list()
     .map(cells => cells.join(" | "))
 }
+
+// The newest toast is drawn first, and ends with its close button.
+pub fn last_toast(tab: BrowserTab) -> Text { tab.texts(css(".toast"))[0].replace("×", "").trim() }
