@@ -3,6 +3,7 @@ import calls { CallError }
 import ./ui/installations
 import ./ui/layout { Layout }
 import ./ui/overview
+import ./ui/purchases
 
 view NotFound(error: CallError) at else in Layout {
   <title>"Not found"</title>

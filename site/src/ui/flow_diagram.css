@@ -17,6 +17,7 @@ li { margin: 0; }
 .sources li { justify-content: end; padding-inline-end: 0.7rem; border-inline-end: 7px solid var(--tone); text-align: end; }
 .targets li { padding-inline-start: 0.7rem; border-inline-start: 7px solid var(--foreground); }
 .uncovered strong { color: var(--uncovered); }
+strong :global(a:not(:hover)) { color: inherit; text-decoration: none; }
 small { color: var(--muted-foreground); }
 
 svg { width: 100%; height: 100%; }

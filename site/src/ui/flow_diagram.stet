@@ -1,5 +1,6 @@
 // Draws a program's purchases on the left and its editions on the right, joined by what covers
 // what.
+import ./links { PurchaseLink }
 import ../register/impact { installations }
 import ../register/flow { Flow, Node, Ribbon }
 import ../register/records { PurchaseId, Software }
@@ -61,7 +62,7 @@ view SourceLabel(source: Node<PurchaseId?>) {
   <div>
     if source.subject is some(id) {
       purchase = store.records.purchases[id]
-      <strong>{purchase.name}</strong>
+      <strong><PurchaseLink id={id}/></strong>
       <small>
         "{store.coverage.seats_used(id)} of {purchase.basis.count(purchase.seats)} · "
         {store.records.scope(purchase)}

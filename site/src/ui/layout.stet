@@ -31,6 +31,7 @@ pub view Layout(children: view()) {
         <ScreenLink screen="installations">
           <Icon name={icons.app_window}/>"Installations"
         </ScreenLink>
+        <ScreenLink screen="purchases"><Icon name={icons.receipt_text}/>"Purchases"</ScreenLink>
       </nav>
       <Tools/>
     </header>

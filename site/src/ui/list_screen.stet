@@ -55,3 +55,7 @@ pub view RowLink(screen: Str, id: Int, open: Int?, children: view(), ...a) {
     children()
   </a>
 }
+
+pub view AddButton(children: view(), ...button) {
+  <button class="primary" ...><Icon name={icons.plus}/>children()</button>
+}
