@@ -1,3 +1,6 @@
+import icons { Icon }
+import ../forms/program_form { ProgramForm }
+import ../register/records { ProgramId }
 import ../register/impact { installations }
 import ../register/standing { Standing, standings }
 import ../store
@@ -5,9 +8,14 @@ import ./layout { Layout }
 import ./parts { Meter }
 import ./program_card { ProgramCard }
 
-view Overview(program: Int? = none) at "/" in Layout {
+view Overview(edit program: Int? = none) at "/" in Layout {
   live programs = standings(store.coverage)
-  live shown = @programs.first_where(it => Int(it.program) == program) else @programs.first()
+
+  // The program that was shortest on arrival stays open, even once its gap has been closed.
+  var shortest = @programs.first()?.program
+  live shown = @programs.first_where(it => Int(it.program) == @program)
+    else @programs.first_where(it => it.program == @shortest)
+    else @programs.first()
 
   <title>"License Register"</title>
   <main class="overview">
@@ -18,6 +26,7 @@ view Overview(program: Int? = none) at "/" in Layout {
           for standing in @programs {
             <ProgramLink standing={standing} is_current={standing.program == shown.program}/>
           }
+          <AddProgram on.add={@program = Int(value)}/>
         </nav>
         <ProgramCard id={shown.program} key={shown.program}/>
       </div>
@@ -72,4 +81,21 @@ view ProgramLink(standing: Standing, is_current: Bool) {
       if standing.spare > 0 { " · {standing.spare} spare" }
     </small>
   </a>
+}
+
+view AddProgram(on.add: ProgramId) {
+  // The programs that there were when the form opened.
+  var known: List<ProgramId>? = none
+
+  fn finish() {
+    earlier = @known.take() else return
+    if store.records.programs.keys().last_where(id => not earlier.has(id)) is some(id) {
+      on.add(id)
+    }
+  }
+
+  <button class="ghost" on.click={@known = store.records.programs.keys()}>
+    <Icon name={icons.plus}/>"Add program"
+  </button>
+  if @known is not none { <ProgramForm on.close={finish()}/> }
 }
