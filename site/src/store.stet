@@ -1,7 +1,9 @@
 // The register that this browser keeps. Every change goes through here, and can be undone.
+import locale
 import storage
 import extra/undo { History }
 import widgets/toasts
+import ./register/records { PersonId }
 import ./register/changes { Change }
 import ./register/coverage { Coverage }
 import ./register/impact { Impact }
@@ -18,6 +20,7 @@ var history = History<Register>.new(max_steps: 100)
 pub live current = @saved.value
 pub live coverage = @current.coverage()
 pub live records = @current.records
+pub live people_by_name = sorted_people()
 pub live can_undo = @history.can_undo()
 pub live can_redo = @history.can_redo()
 
@@ -61,4 +64,10 @@ pub fn redo_change() {
 // The coverage that a change would lead to.
 pub fn preview(change: Change) -> Coverage? {
   @current.after(change).coverage() catch _ { none }
+}
+
+fn sorted_people() -> List<PersonId> {
+  var people = @records.people.keys()
+  locale.sort_by(edit people, id => @records.people[id].name)
+  people
 }

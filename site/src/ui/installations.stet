@@ -1,10 +1,11 @@
 import fields
 import extra/data_table { FilterOption, Query, column }
+import ../forms/install_form { InstallForm }
 import ../register/records { InstallationId }
 import ../store
 import ./installation_pane { InstallationPane }
 import ./layout { Layout }
-import ./list_screen { ListScreen, RowLink }
+import ./list_screen { AddButton, ListScreen, RowLink }
 import ./parts { CoveredBy }
 
 pub type Status = uncovered | covered | pinned
@@ -72,6 +73,7 @@ view Installations(
   edit page: Int = 1,
   edit page_size: Int = 25,
 ) at "/installations" in Layout {
+  var is_adding = false
   live query = Query {
     search: @search,
     filter: @filter,
@@ -91,6 +93,9 @@ view Installations(
   live opened = store.records.installations.keys().first_where(id => Int(id) == open)
 
   <ListScreen title="Installations" is_open={@opened is not none}>
+    view buttons() {
+      <AddButton on.click={@is_adding = true}>"Add installations"</AddButton>
+    }
     view detail() {
       if @opened is some(id) { <InstallationPane id={id} key={id}/> }
     }
@@ -118,4 +123,5 @@ view Installations(
     </data_table.Table>
     <data_table.Footer table={@table}/>
   </ListScreen>
+  if @is_adding { <InstallForm on.close={@is_adding = false}/> }
 }

@@ -29,3 +29,11 @@ pub view CoveredBy(id: InstallationId) {
 pub view BasisDot(basis: Basis, children: view()) {
   <span class="basis" class.per-person={basis == :per_person}>children()</span>
 }
+
+pub view UncoveredCount(count: Int) {
+  if count > 0 {
+    <span class="badge danger">"{count}"</span>
+  } else {
+    <span class="muted">"0"</span>
+  }
+}
