@@ -1,5 +1,6 @@
 // Each screen declares its own address, and is imported here so that it's part of the page.
 import calls { CallError }
+import ./ui/people
 import ./ui/computers
 import ./ui/installations
 import ./ui/layout { Layout }

@@ -33,6 +33,7 @@ pub view Layout(children: view()) {
           <Icon name={icons.app_window}/>"Installations"
         </ScreenLink>
         <ScreenLink screen="purchases"><Icon name={icons.receipt_text}/>"Purchases"</ScreenLink>
+        <ScreenLink screen="people"><Icon name={icons.users}/>"People"</ScreenLink>
         <ScreenLink screen="computers"><Icon name={icons.monitor}/>"Computers"</ScreenLink>
       </nav>
       <Tools/>
