@@ -115,11 +115,27 @@ fn seat(problem: Problem, takers: [Bundle], wishes: [Size?]) -> List<(Bundle, Si
   offered = narrowest_first(problem.licenses)
   options =
     takers.map(taker => offered.filter(at => can_seat(problem, problem.licenses[at], taker)))
-  places = matching.fill(seats, options, List<Size?>.filled(takers.size, none), wishes)
+  var places = matching.fill(seats, options, List<Size?>.filled(takers.size, none), wishes)
+  swap_back(edit places, options, wishes)
 
   var seated = List<(Bundle, Size)>()
   for at, taker in takers { seated.push((taker, places[at] else continue)) }
   seated
+}
+
+// A chain of moves can be longer than it had to be. So a taker that lost its wish gets it back from
+// one that never wished for that seat, if the two can swap.
+fn swap_back(edit places: List<Size?>, options: [List<Size>], wishes: [Size?]) {
+  for taker, wish in wishes {
+    place = places[taker] else continue
+    if wish == place or not options[taker].has(wish else continue) { continue }
+    for other in 0..wishes.size {
+      if places[other] == wish and wishes[other] != wish and options[other].has(place) {
+        places.swap(taker, other)
+        break
+      }
+    }
+  }
 }
 
 fn can_seat(problem: Problem, license: License, taker: [Size]) -> Bool {

@@ -39,6 +39,12 @@ test "one per-person seat takes the place of two per-machine ones" {
     == [1, 1]
 }
 
+test "making room moves nobody who could have stayed" {
+  licenses = [machines(1), machines(1, edition: 1, covers_older: true), people(1, edition: 1)]
+  expect planned(licenses, [need(), need(edition: 1, user: 1), need()], previous: [0, 1]).0
+    == [0, 2, 1]
+}
+
 test "a newcomer doesn't take the seat of someone who has one" {
   expect planned([machines(1)], [need(), need()], previous: [none, 0]).0 == [none, 0]
 }
