@@ -19,3 +19,5 @@
 @media (min-width: 60rem) {
   .toasts { --toasts-inset: auto auto 1rem 16.5rem; }
 }
+
+dialog:has(form) { width: 34rem; }

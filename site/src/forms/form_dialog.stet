@@ -49,20 +49,23 @@ pub view FormDialog(
 // What a change would do to the shortfall.
 pub view Forecast(change: Change?) {
   live after = store.preview(try change)?.shortfall()
-  live before = store.coverage.shortfall()
 
   if @after is some(after) {
-    <p
-      class="alert forecast"
-      class.success={after < @before}
-      class.warning={after > @before}
-      role="status"
-    >
-      if after == @before {
-        "The shortfall stays at {after}."
-      } else {
-        "The shortfall goes from {@before} to {after}."
-      }
-    </p>
+    <ShortfallChange before={store.coverage.shortfall()} after={after}/>
   }
+}
+
+pub view ShortfallChange(before: Int, after: Int) {
+  <p
+    class="alert forecast"
+    class.success={after < before}
+    class.warning={after > before}
+    role="status"
+  >
+    if after == before {
+      "The shortfall stays at {after}."
+    } else {
+      "The shortfall goes from {before} to {after}."
+    }
+  </p>
 }

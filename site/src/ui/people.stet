@@ -2,6 +2,7 @@ import avatar { Avatar }
 import fields
 import icons { Icon }
 import extra/data_table { column }
+import ../forms/departure_form { DepartureForm }
 import ../forms/computer_form { ComputerForm }
 import ../forms/person_form { PersonForm }
 import ../register/records { Computer, PersonId }
@@ -77,6 +78,7 @@ view People(open: Int? = none) at "/people" in Layout {
 
 view PersonPane(id: PersonId) {
   var is_editing = false
+  var is_leaving = false
   var is_equipping = false
   live computers = store.records.computers_of(id)
 
@@ -85,6 +87,9 @@ view PersonPane(id: PersonId) {
   <DetailPane title={person.name} screen="people">
     view buttons() {
       <button on.click={@is_editing = true}><Icon name={icons.pencil}/>"Edit"</button>
+      <button class="ghost danger" on.click={@is_leaving = true}>
+        <Icon name={icons.user_minus}/>"Remove…"
+      </button>
     }
     if @computers.is_empty() { <p class="muted">"{person.name} has no computer."</p> }
     for computer in @computers {
@@ -101,6 +106,9 @@ view PersonPane(id: PersonId) {
   </DetailPane>
   if @is_editing {
     <PersonForm id={id} start={person} on.close={@is_editing = false}/>
+  }
+  if @is_leaving {
+    <DepartureForm person={id} name={person.name} on.close={@is_leaving = false}/>
   }
   if @is_equipping {
     <ComputerForm start={Computer { name: "", user: id }} on.close={@is_equipping = false}/>
