@@ -41,6 +41,14 @@ pub data Installation is Json { computer: ComputerId, software: Software }
 // A search, filter and order for the table of installations.
 pub data SavedView is Json { key name: Text, search: Text = "", filter: Text = "", sort: Text = "" }
 
+pub const uncovered_view = SavedView { name: "Uncovered", filter: "status:uncovered" }
+
+pub const built_in_views: List<SavedView> = [
+  SavedView { name: "All" },
+  uncovered_view,
+  SavedView { name: "Pinned", filter: "status:pinned" },
+]
+
 pub data Records is Json {
   programs: Map<ProgramId, Program> = Map(),
   people: Map<PersonId, Person> = Map(),

@@ -1,7 +1,7 @@
 // What's wrong with records that a register won't hold.
 import unicode
 import ./problem { problem_of }
-import ./records { Installation, Records }
+import ./records { Installation, Records, built_in_views }
 
 pub type Refusal =
   | gone
@@ -80,7 +80,7 @@ fn bad_name(records: Records) -> Refusal? {
     records.programs.map((_, program) => program.name),
     records.people.map((_, person) => person.name),
     records.computers.map((_, computer) => computer.name),
-    records.views.map(saved => saved.name),
+    (built_in_views + records.views).map(saved => saved.name),
   ]
   for id, program in records.programs {
     groups.push(program.editions.map(edition => edition.name))

@@ -1,7 +1,11 @@
+import browser
+import csv
 import fields
+import icons { Icon }
 import extra/data_table { FilterOption, Query, column }
+import ./saved_views { SavedViews }
 import ../forms/install_form { InstallForm }
-import ../register/records { InstallationId }
+import ../register/records { InstallationId, uncovered_view }
 import ../store
 import ./installation_pane { InstallationPane }
 import ./layout { Layout }
@@ -99,29 +103,56 @@ view Installations(
     view detail() {
       if @opened is some(id) { <InstallationPane id={id} key={id}/> }
     }
-    <div class="row">
-      <data_table.Search table={@table}/>
-      <data_table.Filter table={@table} field="status"/>
-      <data_table.Filter table={@table} field="program"/>
-    </div>
-    <data_table.Table table={@table} label="Installations" empty="Nothing is installed yet.">
-      view cell(row, field) {
-        match field {
-          "software" => <RowLink
-            screen="installations"
-            id={row.id}
-            open={open}
-            aria-label="{row.software} on {row.computer}"
-          >
-            {row.software}
-          </RowLink>
-          "user" if row.user.is_empty() => <span class="muted">"Shared"</span>
-          "purchase" => <CoveredBy id={InstallationId(row.id)}/>
-          else => "{@table.cell_text(row, field)}"
-        }
+    <SavedViews query={@query} on.select={@table.show(value)}>
+      <div class="row">
+        <data_table.Search table={@table}/>
+        <data_table.Filter table={@table} field="status"/>
+        <data_table.Filter table={@table} field="program"/>
+        <button class="ghost end" on.click={download(@table.matching_rows())}>
+          <Icon name={icons.download}/>"Export CSV"
+        </button>
+      </div>
+      if @filter == uncovered_view.filter and store.coverage.shortfall() == 0 {
+        <div class="empty"><Icon name={icons.shield_check}/><p>"Nothing is uncovered."</p></div>
+      } else {
+        <InstallationTable table={@table} open={open}/>
       }
-    </data_table.Table>
-    <data_table.Footer table={@table}/>
+    </SavedViews>
   </ListScreen>
   if @is_adding { <InstallForm on.close={@is_adding = false}/> }
+}
+
+view InstallationTable(table: data_table.table<InstallationRow>, open: Int?) {
+  <data_table.Table table={table} label="Installations" empty="Nothing is installed yet.">
+    view cell(row, field) {
+      match field {
+        "software" => <RowLink
+          screen="installations"
+          id={row.id}
+          open={open}
+          aria-label="{row.software} on {row.computer}"
+        >
+          {row.software}
+        </RowLink>
+        "user" if row.user.is_empty() => <span class="muted">"Shared"</span>
+        "purchase" => <CoveredBy id={InstallationId(row.id)}/>
+        else => "{table.cell_text(row, field)}"
+      }
+    }
+  </data_table.Table>
+  <data_table.Footer table={table}/>
+}
+
+fn download(listed: [InstallationRow]) {
+  var sheet = csv.Writer.for_people(',')
+  sheet.write_row(["Computer", "User", "Program", "Edition", "Covered by", "Status"])
+  for row in listed {
+    software = store.records.installations[InstallationId(row.id)].software
+    program = store.records.programs[software.program].name
+    edition = store.records.edition_name(software)
+    sheet.write_row([row.computer, row.user, program, edition, row.purchase, row.status.name])
+  }
+
+  // Excel needs the byte order mark to read accents.
+  Files.download(File(["\u{feff}{sheet.take_text()}"], "installations.csv"))
 }

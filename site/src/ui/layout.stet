@@ -5,6 +5,7 @@ import widgets/dialog
 import widgets/shortcuts { Command }
 import widgets/toasts
 import widgets/tooltips
+import ../register/records { uncovered_view }
 import ../store
 
 type Shortcut = undo | redo
@@ -35,6 +36,7 @@ pub view Layout(children: view()) {
         <ScreenLink screen="purchases"><Icon name={icons.receipt_text}/>"Purchases"</ScreenLink>
         <ScreenLink screen="people"><Icon name={icons.users}/>"People"</ScreenLink>
         <ScreenLink screen="computers"><Icon name={icons.monitor}/>"Computers"</ScreenLink>
+        <UncoveredLink/>
       </nav>
       <Tools/>
     </header>
@@ -45,9 +47,27 @@ pub view Layout(children: view()) {
   </div>
 }
 
+live screen_name = router.segments().join("/")
+
+live shows_uncovered =
+  @screen_name == "installations" and router.query("filter") == uncovered_view.filter
+
 view ScreenLink(screen: Str, children: view()) {
-  <a href="/{screen}" aria-current={if router.segments().join("/") == screen { "page" }}>
+  <a href="/{screen}" aria-current={if @screen_name == screen and not @shows_uncovered { "page" }}>
     children()
+  </a>
+}
+
+view UncoveredLink() {
+  live short = store.coverage.shortfall()
+
+  <a
+    class="wide-only"
+    href="/installations?filter={uncovered_view.filter}"
+    aria-current={if @shows_uncovered { "page" }}
+  >
+    <Icon name={icons.shield_alert}/>"Uncovered"
+    if @short > 0 { <span class="badge danger end">"{@short}"</span> }
   </a>
 }
 

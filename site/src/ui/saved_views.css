@@ -1,0 +1,1 @@
+.views { display: grid; grid-template-columns: minmax(0, 1fr) auto; align-items: center; }
