@@ -21,6 +21,7 @@ pub live current = @saved.value
 pub live coverage = @current.coverage()
 pub live records = @current.records
 pub live people_by_name = sorted_people()
+pub live is_unreadable = @saved.is_unreadable
 pub live can_undo = @history.can_undo()
 pub live can_redo = @history.can_redo()
 
@@ -45,6 +46,12 @@ pub fn make(change: Change, done: Str) {
   try_change(change, done) catch refusal {
     toasts.show(refusal.message(), kind: :error, duration: 10s)
   }
+}
+
+pub fn replace_all(replacement: Register, done: Str) {
+  @history.record(@current)
+  @saved.set(replacement)
+  toasts.show(done, kind: :success)
 }
 
 pub fn undo_change() {

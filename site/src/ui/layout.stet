@@ -5,6 +5,7 @@ import widgets/dialog
 import widgets/shortcuts { Command }
 import widgets/toasts
 import widgets/tooltips
+import ./register_menu { RegisterMenu }
 import ../register/records { uncovered_view }
 import ../store
 
@@ -91,5 +92,6 @@ view Tools() {
     >
       <Icon name={icons.redo_2}/>
     </button>
+    <RegisterMenu/>
   </div>
 }

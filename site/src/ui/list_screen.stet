@@ -2,6 +2,7 @@
 import icons { Icon }
 import router
 import extra/panes { Pane, Panes }
+import ./register_menu { RegisterNotice }
 
 const list_pane = Pane { label: "List", least: 320 }
 const detail_pane = Pane { label: "Details", size: 380, least: 300, most: 640 }
@@ -15,6 +16,7 @@ pub view ListScreen(title: Str, is_open: Bool, buttons: view(), detail: view(), 
       view pane(index) {
         if index == 0 {
           <div class="listing">
+            <RegisterNotice/>
             <header class="row"><h1>{title}</h1><div class="row end">buttons()</div></header>
             children()
           </div>

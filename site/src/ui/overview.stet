@@ -1,4 +1,6 @@
 import icons { Icon }
+import ./register_menu { RegisterNotice }
+import ./first_steps { FirstSteps }
 import ../forms/program_form { ProgramForm }
 import ../register/records { ProgramId }
 import ../register/impact { installations }
@@ -19,7 +21,9 @@ view Overview(edit program: Int? = none) at "/" in Layout {
 
   <title>"License Register"</title>
   <main class="overview">
+    <RegisterNotice/>
     <Headline programs={@programs}/>
+    if store.records.installations.is_empty() { <FirstSteps/> }
     if @shown is some(shown) {
       <div class="programs">
         <nav aria-label="Programs">

@@ -1,0 +1,111 @@
+// What can be done with the register as a whole.
+import browser
+import icons { Icon }
+import json
+import router
+import uploads
+import widgets/dialog
+import widgets/menus { Menu, MenuItem }
+import ../register/records { Records }
+import ../register/register { Register }
+import ../register/sample { sample_register }
+import ../store
+
+pub view RegisterMenu() {
+  var is_restoring = false
+
+  <Menu class="ghost end" aria-label="Data">
+    view label() {
+      <Icon name={icons.database}/><span class="wide-only">"Data"</span>
+    }
+    <MenuItem
+      on.click={Files.download(File([json.encode(store.current)], "license-register.json"))}
+    >
+      "Download a backup"
+    </MenuItem>
+    <MenuItem on.click={@is_restoring = true}>"Restore a backup…"</MenuItem>
+    <MenuItem on.click={offer(sample_register(), "The sample office is loaded.")}>
+      "Load the sample office"
+    </MenuItem>
+    <MenuItem on.click={start_empty()}>"Start an empty register"</MenuItem>
+  </Menu>
+  if @is_restoring { <RestoreDialog on.close={@is_restoring = false}/> }
+}
+
+fn start_empty() { offer(Register(Records {}), "The register is empty.") }
+
+// Replaces the register, and asks first if that holds any of the manager's own work.
+action offer(replacement: Register, done: Text) {
+  skip if running
+
+  if store.records != Records {} and store.records != sample_register().records {
+    detail =
+      "Everything in it now is removed. You can undo that until you close or reload this tab."
+    if not await dialog.confirm(
+      "Replace this register?",
+      detail,
+      accept: "Replace",
+      is_destructive: true,
+    ) {
+      return
+    }
+  }
+
+  store.replace_all(replacement, done)
+}
+
+view RestoreDialog(on.close) {
+  var has_failed = false
+
+  action restore(files: List<File>) {
+    restart if running
+
+    text = await Files.read_text(files.first() else return)
+    if json.try_decode<Register>(text else "") is some(backup) {
+      offer(backup, "The backup is restored.")
+      await on.close()
+    } else {
+      @has_failed = true
+    }
+  }
+
+  <dialog.Dialog aria-label="Restore a backup" on.close={on.close()}>
+    <h2>"Restore a backup"</h2>
+    <div class="stack">
+      <uploads.DropZone class="empty" on.files={restore(value)}>
+        <p>"Drop a backup here, to take the place of this register."</p>
+        <uploads.FileButton accept=".json" multiple={false} on.files={restore(value)}>
+          "Choose a file"
+        </uploads.FileButton>
+      </uploads.DropZone>
+      if @has_failed {
+        <p class="alert danger" role="alert">
+          "That isn't a backup of a register, or it's damaged."
+        </p>
+      }
+    </div>
+    <footer><button on.click={on.close()}>"Cancel"</button></footer>
+  </dialog.Dialog>
+}
+
+// Says so if what's on the screen isn't the manager's own register.
+pub view RegisterNotice() {
+  if store.is_unreadable {
+    <p class="alert danger" role="alert">
+      "The saved register couldn't be read, so this is the sample. You can restore a backup from the Data menu."
+    </p>
+  } else if store.records.is_sample {
+    <p class="sample">
+      "This is a sample office, so try anything. "
+      <button
+        class="link"
+        on.click={
+          start_empty()
+          router.push("/")
+        }
+      >
+        "Start your own register"
+      </button>
+    </p>
+  }
+}

@@ -1,0 +1,52 @@
+import test_tabs { BrowserTab, css, open_tab }
+import ../register/office { flex, on_lobby }
+import ./steps { open_small_office }
+
+with test_tabs
+
+fn restore(tab: BrowserTab, backup: Str) {
+  tab.add_file("backup.json", "application/json", backup)
+  tab.click("Data")
+  tab.click("Restore a backup…")
+  tab.drop_files(css(".drop-zone"), ["backup.json"])
+}
+
+fn backup_of_pinned_office() -> Text {
+  tab = open_small_office("/", [:pin(on_lobby, flex)])
+  tab.click("Data")
+  tab.click("Download a backup")
+  tab.downloads()[0].text()
+}
+
+test "a backup brings the register and its pins to another browser" {
+  backup = backup_of_pinned_office()
+  tab = open_tab("/", browser: "laptop")
+  restore(tab, backup)
+  expect tab.texts(css(".figures dd")) == ["4", "3", "1", "1"]
+}
+
+test "a backup that's damaged, or whose pins overbook a purchase, is refused" {
+  backup = backup_of_pinned_office()
+  tab = open_tab("/", browser: "laptop")
+  restore(tab, each("not JSON", backup.replace(`"pins":[[14,9]]`, `"pins":[[14,9],[13,9]]`)))
+  expect tab.is_visible("That isn't a backup of a register, or it's damaged.")
+}
+
+test "one's own work is only replaced after asking, and can be brought back" {
+  tab = open_small_office("/people")
+  for (answer, people_left) in [("Cancel", 2), ("Replace", 12)] {
+    tab.click("Data")
+    tab.click("Load the sample office")
+    tab.click(answer)
+    expect steps.rows(tab).size == people_left
+  }
+
+  tab.click("Undo")
+  expect steps.rows(tab).size == 2
+}
+
+test "the page says when it can't read what was saved" {
+  tab = open_tab("/")
+  tab.store(:unsent, "register", "[]")
+  expect tab.has_text(css("main"), "The saved register couldn't be read")
+}
