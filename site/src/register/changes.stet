@@ -1,4 +1,5 @@
 // Each thing that the manager can do to the records.
+import ./inventory { Line, add_inventory }
 import ./records {
   Computer, ComputerId, EditionId, Installation, InstallationId, Person, PersonId, Program,
   ProgramId, Purchase, PurchaseId, Records, SavedView, Software,
@@ -12,6 +13,7 @@ pub type Change =
   | save_computer(ComputerId?, Computer)
   | save_purchase(PurchaseId?, Purchase)
   | install(Software, List<ComputerId>)
+  | add_inventory(List<Line>)
   | change_edition(InstallationId, EditionId)
   | pin(InstallationId, PurchaseId)
   | unpin(InstallationId)
@@ -63,6 +65,7 @@ pub fn Change.apply(self, edit records: Records) fails Refusal {
     :save_purchase(id, purchase) =>
       records.purchases[id else PurchaseId(records.new_id())] = purchase
     :install(software, computers) => install(edit records, software, computers)
+    :add_inventory(lines) => add_inventory(edit records, lines)
     :change_edition(id, edition) => records.installations[id].software.edition = edition
     :pin(id, purchase) => records.pins[id] = purchase
     :unpin(id) => records.pins.swap_remove(id)

@@ -3,6 +3,7 @@ import csv
 import fields
 import icons { Icon }
 import extra/data_table { FilterOption, Query, column }
+import ../forms/import_form { ImportForm }
 import ./saved_views { SavedViews }
 import ../forms/install_form { InstallForm }
 import ../register/records { InstallationId, uncovered_view }
@@ -78,6 +79,7 @@ view Installations(
   edit page_size: Int = 25,
 ) at "/installations" in Layout {
   var is_adding = false
+  var is_importing = false
   live query = Query {
     search: @search,
     filter: @filter,
@@ -98,6 +100,7 @@ view Installations(
 
   <ListScreen title="Installations" is_open={@opened is not none}>
     view buttons() {
+      <button on.click={@is_importing = true}><Icon name={icons.upload}/>"Import"</button>
       <AddButton on.click={@is_adding = true}>"Add installations"</AddButton>
     }
     view detail() {
@@ -119,6 +122,7 @@ view Installations(
       }
     </SavedViews>
   </ListScreen>
+  if @is_importing { <ImportForm on.close={@is_importing = false}/> }
   if @is_adding { <InstallForm on.close={@is_adding = false}/> }
 }
 

@@ -1,0 +1,86 @@
+import uploads
+import ../register/changes { Change }
+import ../register/coverage { Coverage }
+import ../register/impact { installations }
+import ../register/inventory { Line, read_inventory, with_other_users }
+import ../store
+import ./form_dialog { FormDialog, ShortfallChange }
+
+type Reading = blank | lines(List<Line>) | unreadable(Text)
+
+fn reading_of(text: Str) -> Reading {
+  if text.is_blank() { return :blank }
+  Reading.lines(read_inventory(text)) catch problem { Reading.unreadable(problem.reason) }
+}
+
+pub view ImportForm(on.close) {
+  var text = ""
+  var is_not_text = false
+  live reading = reading_of(@text)
+  live change: Change? = if @reading is :lines(lines) { :add_inventory(lines) } else { none }
+  live after = store.preview(try @change)
+
+  action open(files: List<File>) {
+    restart if running
+
+    contents = await Files.read_text(files.first() else return)
+    @is_not_text = contents is none
+    @text = contents else ""
+  }
+
+  <FormDialog
+    title="Import an inventory"
+    change={@change}
+    done="Inventory imported."
+    submit="Add to register"
+    on.close={on.close()}
+  >
+    <uploads.DropZone class="stack" on.files={open(value)}>
+      <label>
+        "Paste from a spreadsheet, or drop a CSV file"
+        <textarea
+          autofocus
+          wrap="off"
+          placeholder="Computer, User, Program, Edition\nDESK-12, Ada Byron, Quill Office, 2024"
+          value={edit @text}
+        ></textarea>
+      </label>
+      <div>
+        <uploads.FileButton
+          class="small"
+          accept=".csv,.tsv,.txt"
+          multiple={false}
+          on.files={open(value)}
+        >
+          "Choose a file"
+        </uploads.FileButton>
+      </div>
+    </uploads.DropZone>
+    match @reading {
+      :blank => if @is_not_text {
+        <p class="alert danger">"Save that file as CSV in UTF-8 first."</p>
+      }
+      :unreadable(reason) => <p class="alert danger">{reason}</p>
+      :lines(lines) => if @after is some(after) { <Preview lines={lines} after={after}/> }
+    }
+  </FormDialog>
+}
+
+view Preview(lines: [Line], after: Coverage) {
+  (now, then) = (store.records, after.records)
+  people = (then.people.size - now.people.size).with_noun("person", "people")
+  computers = (then.computers.size - now.computers.size).with_noun("computer", "computers")
+  added = installations(then.installations.size - now.installations.size)
+  disputed = with_other_users(then, lines)
+
+  <ul class="additions">
+    <li>"Adds {people}, {computers} and {added}. Nothing is removed."</li>
+    for id, program in then.programs if now.programs.get(id) != program {
+      <li>
+        "{program.name} will have these editions, oldest first: {program.editions.map(it => it.name).join(", ")}."
+      </li>
+    }
+    if not disputed.is_empty() { <li>"The user of {disputed.join(", ")} isn't changed."</li> }
+  </ul>
+  <ShortfallChange before={store.coverage.shortfall()} after={after.shortfall()}/>
+}

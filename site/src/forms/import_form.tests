@@ -1,0 +1,59 @@
+import test_tabs { BrowserTab, css }
+import ../ui/steps { open_small_office }
+
+with test_tabs
+
+fn paste(tab: BrowserTab, text: Str) {
+  tab.click("Import")
+  tab.type(css("textarea"), text)
+}
+
+test "an inventory adds what's new, and leaves the rest alone" {
+  tab = open_small_office("/installations")
+  paste(
+    tab,
+    """
+      Program, Edition, computer, User
+      draw, 2020, LOBBY, Cy
+      Write, 10, Cy-desk,
+      Write, 9, Cy-desk, Cy
+      Write, 9, cy-desk, Cy
+      Draw, 2016, Ann-tablet, ann
+      ,,,
+      ,,Spare,
+      """.replace(",", each(",", "\t")),
+  )
+  expect tab.texts(css(".additions li")) == [
+    "Adds 1 person, 3 computers and 3 installations. Nothing is removed.",
+    "Draw will have these editions, oldest first: 2020, 2024, 2016.",
+    "Write will have these editions, oldest first: 9, 10.",
+    "The user of LOBBY isn't changed.",
+  ]
+  expect tab.texts(css(".forecast")) == ["The shortfall goes from 0 to 3."]
+  tab.click("Add to register")
+  tab.click(css("header nav .badge"))
+  expect steps.rows(tab) == [
+    "Draw 2016 | Ann-tablet | Ann | Uncovered",
+    "Write 9 | Cy-desk | Cy | Uncovered",
+    "Write 10 | Cy-desk | Cy | Uncovered",
+  ]
+}
+
+test "the page's own export adds nothing when it's imported" {
+  tab = open_small_office("/installations")
+  tab.click("Export CSV")
+  paste(tab, tab.downloads()[0].text())
+  expect tab.texts(css(".additions li"))
+    == ["Adds 0 people, 0 computers and 0 installations. Nothing is removed."]
+}
+
+test "an inventory that can't be read says where the mistake is" {
+  (text, reason) = each(
+    ("Computer,Program\nPC,Draw", "The first line has no Edition column."),
+    ("Computer,Program,Edition\nPC,Draw,1\n,Draw,1", "Line 3 has no computer."),
+    ("Computer,Program,Edition\nPC,Draw,", "Line 2 needs both a program and an edition."),
+  )
+  tab = open_small_office("/installations")
+  paste(tab, text)
+  expect tab.is_visible(reason) and tab.is_disabled("Add to register")
+}

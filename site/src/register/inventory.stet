@@ -1,0 +1,133 @@
+// Reads a spreadsheet of what's installed where, and adds whatever the records lack.
+import csv
+import unicode { name_key }
+import extra/text_order
+import ./records {
+  Computer, ComputerId, Edition, EditionId, Installation, InstallationId, Person, PersonId, Program,
+  ProgramId, Records, Software,
+}
+
+// A line with no program only adds its computer.
+pub data Line { computer: Text, user: Text, program: Text, edition: Text }
+
+pub data Unreadable { reason: Text }
+
+pub fn read_inventory(text: Str) -> List<Line> fails Unreadable {
+  read_lines(text) catch csv.ParseError(error) {
+    fail Unreadable { reason: "Line {error.line} can't be read: {error.kind.message()}." }
+  }
+}
+
+fn read_lines(text: Str) -> List<Line> {
+  var reader = csv.named_reader(text, csv.guess_separator(text)), lines = List<Line>()
+  reader.rename_columns(name => name_key(name))
+  for column in ["Computer", "Program", "Edition"] {
+    if not reader.names.has(name_key(column)) {
+      fail Unreadable { reason: "The first line has no {column} column." }
+    }
+  }
+
+  while reader.next() {
+    if reader.row.all(entry => entry.is_blank()) { continue }
+    line = Line {
+      computer: cell(reader, "computer"),
+      user: cell(reader, "user"),
+      program: cell(reader, "program"),
+      edition: cell(reader, "edition"),
+    }
+
+    if line.computer.is_empty() {
+      fail Unreadable { reason: "Line {reader.line} has no computer." }
+    }
+
+    if line.program.is_empty() != line.edition.is_empty() {
+      fail Unreadable { reason: "Line {reader.line} needs both a program and an edition." }
+    }
+
+    lines.push(line)
+  }
+
+  lines
+}
+
+fn cell(reader: csv.Reader, column: Str) -> Text {
+  unicode.trim(csv.unescape_formula(reader.get(column) else ""))
+}
+
+// Records are matched by name, and none that's already there is changed, but for new editions.
+pub fn add_inventory(edit records: Records, lines: [Line]) {
+  claim identical(records.pins, (old records).pins)
+
+  var names = Names {
+    people: Map.of_pairs(records.people.map((id, it) => (name_key(it.name), id))),
+    computers: Map.of_pairs(records.computers.map((id, it) => (name_key(it.name), id))),
+    programs: Map.of_pairs(records.programs.map((id, it) => (name_key(it.name), id))),
+  }
+
+  // A new computer gets its user even if only one of its lines names them.
+  for line in lines.sorted_by(it => it.user.is_empty()) { _ = names.computer(edit records, line) }
+
+  // This order puts a new edition 9 before a new edition 10.
+  var installed = lines.filter(line => not line.program.is_empty())
+  text_order.sort_by(edit installed, line => line.edition)
+  var known = Set.of(records.installations.values())
+  for line in installed {
+    installation = Installation {
+      computer: names.computer(edit records, line),
+      software: names.software(edit records, line),
+    }
+
+    if known.add(installation) {
+      records.installations[InstallationId(records.new_id())] = installation
+    }
+  }
+}
+
+// Each method finds a record by its name, or else adds it.
+type Names {
+  people: Map<Text, PersonId>,
+  computers: Map<Text, ComputerId>,
+  programs: Map<Text, ProgramId>,
+}
+
+fn Names.person(edit self, edit records: Records, name: Str) -> PersonId {
+  @people.get_or_insert_by(name_key(name), () => {
+    id = PersonId(records.new_id())
+    records.people[id] = Person { name }
+    id
+  })
+}
+
+fn Names.computer(edit self, edit records: Records, line: Line) -> ComputerId {
+  if @computers.get(name_key(line.computer)) is some(known) { return known }
+  user: PersonId? = if line.user.is_empty() { none } else { @person(edit records, line.user) }
+  id = ComputerId(records.new_id())
+  records.computers[id] = Computer { name: line.computer, user }
+  @computers[name_key(line.computer)] = id
+  id
+}
+
+fn Names.software(edit self, edit records: Records, line: Line) -> Software {
+  program = @programs.get_or_insert_by(name_key(line.program), () => ProgramId(records.new_id()))
+  edit editions =
+    records.programs.get_or_insert(program, Program { name: line.program, editions: [] }).editions
+  if editions.first_where(it => name_key(it.name) == name_key(line.edition)) is some(known) {
+    return Software { program, edition: known.id }
+  }
+
+  // As the newest, it isn't covered by any purchase until the manager has put it in its place.
+  edition = EditionId((editions.map(it => Int(it.id)).max() else 0) + 1)
+  editions.push(Edition { id: edition, name: line.edition })
+  Software { program, edition }
+}
+
+// The computers for which some line names a user other than the one in the records.
+pub fn with_other_users(records: Records, lines: [Line]) -> List<Text> {
+  users = Map.of_pairs(
+    records.computers.map((_, it) => (name_key(it.name), name_key(records.person_name(it.user))))
+  )
+  differing = lines.filter(
+    line => not line.user.is_empty() and users.get(name_key(line.computer)) != name_key(line.user)
+  )
+  Set.of(differing.map(line => line.computer)).keys()
+}
