@@ -10,6 +10,8 @@
   --uncovered: light-dark(#c9372c, #ff8577);
 }
 
+.shell > header nav .badge { background: var(--uncovered); color: var(--card); }
+
 /* Names and their values, in two columns. */
 .facts { display: grid; grid-template-columns: 6rem 1fr; align-items: baseline; gap: 0.35rem 1rem; margin: 0; }
 .facts dt { color: var(--muted-foreground); font-weight: normal; }

@@ -1,4 +1,5 @@
 // Guides the manager through a new register, until it has an installation.
+import ../forms/import_form { ImportForm }
 import ../forms/computer_form { ComputerForm }
 import ../forms/install_form { InstallForm }
 import ../forms/person_form { PersonForm }
@@ -26,6 +27,7 @@ fn entered(step: Step) -> Int {
 
 pub view FirstSteps() {
   var open: Step? = none
+  var is_importing = false
   live next = Step.all.first_where(step => entered(step) == 0)
 
   <ol class="card">
@@ -42,6 +44,11 @@ pub view FirstSteps() {
       </li>
     }
   </ol>
+  <p class="muted">
+    "If you have a spreadsheet of what's installed, " <button class="link" on.click={@is_importing = true}>"import it"</button>
+    ". The register is kept only in this browser, and the Data menu makes a backup."
+  </p>
+  if @is_importing { <ImportForm on.close={@is_importing = false}/> }
   if @open is some(step) {
     match step {
       :program => <ProgramForm on.close={@open = none}/>

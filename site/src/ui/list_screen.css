@@ -2,10 +2,10 @@ main { min-width: 0; }
 .listing { display: flex; flex-direction: column; gap: 0.9rem; padding: var(--page-padding); }
 .row-link { display: inline-flex; gap: 0.6rem; align-items: center; color: inherit; font-weight: 500; text-decoration: none; }
 
-aside { display: flex; flex-direction: column; gap: 1.1rem; padding: var(--page-padding) 1.4rem 1.4rem; background: var(--card); overflow-wrap: anywhere; }
+aside { display: flex; flex-direction: column; gap: 1.1rem; padding: var(--page-padding) 1.4rem 0; background: var(--card); overflow-wrap: anywhere; }
 aside > header { display: flex; gap: 1rem; align-items: center; justify-content: space-between; }
 h2 { margin: 0; outline: none; font-family: var(--font-heading); font-size: 1.35rem; }
-footer { margin-top: auto; }
+footer { position: sticky; bottom: 0; margin-top: auto; padding-block: 0.9rem; border-top: 1px solid var(--border); background: var(--card); }
 
 @media screen {
   main { height: calc(100dvh - var(--look-bars)); }

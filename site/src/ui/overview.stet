@@ -41,6 +41,7 @@ view Overview(edit program: Int? = none) at "/" in Layout {
 view Headline(programs: [Standing]) {
   live installed = store.records.installations.size
   live short = store.coverage.shortfall()
+  live doubt = store.current.doubts.values().sum()
 
   <header>
     <hgroup>
@@ -54,7 +55,9 @@ view Headline(programs: [Standing]) {
           if @short == 1 { " has no license" } else { " have no license" }
         }
       </h1>
-      if @short > 0 {
+      if @doubt > 0 {
+        <p>"Handing out per-person seats in some other way might cover up to {@doubt} more."</p>
+      } else if @short > 0 {
         <p>"That's after moving flexible licenses around to make room."</p>
       }
     </hgroup>

@@ -1,4 +1,6 @@
 import test_tabs { css, open_tab }
+import ./steps { open_small_office }
+import ../register/office { named }
 
 with test_tabs
 
@@ -30,4 +32,12 @@ test "the diagram shows what covers each edition of the chosen program" {
   // The last of Standard's two installations is the one that's left over.
   expect tab.attribute(css(".diagram path.uncovered"), "d")
     == "M0 128 C50 128 50 132 100 132 V148 C50 148 50 144 0 144 Z"
+}
+
+test "the overview admits it when a search was cut short" {
+  tab = open_small_office("/", [:remove_purchase(named)])
+  saved = tab.stored(:unsent, "register") else ""
+  tab.store(:unsent, "register", saved.replace(`"doubts":[]`, `"doubts":[[1,1]]`))
+  expect tab.has_text(css("hgroup"), "might cover up to 1 more.")
+  expect tab.has_text(css(".card"), "might cover up to 1 more.")
 }
