@@ -1,8 +1,18 @@
-import test_tabs { css, open_tab }
+import test_tabs { css, open_tab, role }
 
 with test_tabs
 
 const screens: List<Text> = ["/", "/installations", "/purchases", "/people", "/computers"]
+
+test "each link in the frame opens its screen, and is then the one that's marked" {
+  tab = open_tab("/nowhere")
+  for name in ["Installations", "Purchases", "People", "Computers", "Overview"] {
+    tab.click(role(:link, name))
+    expect tab.texts(css("nav[aria-label=Screens] [aria-current=page]")) == [name]
+  }
+
+  expect tab.address() == "/"
+}
 
 test "every screen fits a phone" {
   set_time_limit(120s)

@@ -45,7 +45,8 @@ pub view FirstSteps() {
     }
   </ol>
   <p class="muted">
-    "If you have a spreadsheet of what's installed, " <button class="link" on.click={@is_importing = true}>"import it"</button>
+    "If you have a spreadsheet of what's installed, "
+    <button class="link" on.click={@is_importing = true}>"import it"</button>
     ". The register is kept only in this browser, and the Data menu makes a backup."
   </p>
   if @is_importing { <ImportForm on.close={@is_importing = false}/> }

@@ -43,3 +43,11 @@ test "a link to a record that has gone opens no pane" {
   tab = open_small_office("/installations?open=999")
   expect tab.count(css("aside")) == 0 and steps.rows(tab).size == 4
 }
+
+test "the pane's links lead to the computer, the user and the purchase" {
+  (name, address) =
+    each(("Bo-desk", "/computers?open=6"), ("Bo", "/people?open=3"), ("Flex", "/purchases?open=9"))
+  tab = open_small_office("/installations?open=13")
+  tab.click(css("aside a", text: name))
+  expect tab.address() == address and tab.texts(css("aside h2")) == [name]
+}

@@ -30,13 +30,13 @@ pub view Layout(children: view()) {
     <header>
       <a class="brand" href="/"><Icon name={icons.key_round}/>"License Register"</a>
       <nav aria-label="Screens">
-        <ScreenLink screen=""><Icon name={icons.gauge}/>"Overview"</ScreenLink>
-        <ScreenLink screen="installations">
+        <ScreenLink to="/"><Icon name={icons.gauge}/>"Overview"</ScreenLink>
+        <ScreenLink to="/installations">
           <Icon name={icons.app_window}/>"Installations"
         </ScreenLink>
-        <ScreenLink screen="purchases"><Icon name={icons.receipt_text}/>"Purchases"</ScreenLink>
-        <ScreenLink screen="people"><Icon name={icons.users}/>"People"</ScreenLink>
-        <ScreenLink screen="computers"><Icon name={icons.monitor}/>"Computers"</ScreenLink>
+        <ScreenLink to="/purchases"><Icon name={icons.receipt_text}/>"Purchases"</ScreenLink>
+        <ScreenLink to="/people"><Icon name={icons.users}/>"People"</ScreenLink>
+        <ScreenLink to="/computers"><Icon name={icons.monitor}/>"Computers"</ScreenLink>
         <UncoveredLink/>
       </nav>
       <Tools/>
@@ -48,13 +48,12 @@ pub view Layout(children: view()) {
   </div>
 }
 
-live screen_name = router.segments().join("/")
+live path = "/" + router.segments().join("/")
 
-live shows_uncovered =
-  @screen_name == "installations" and router.query("filter") == uncovered_view.filter
+live shows_uncovered = @path == "/installations" and router.query("filter") == uncovered_view.filter
 
-view ScreenLink(screen: Str, children: view()) {
-  <a href="/{screen}" aria-current={if @screen_name == screen and not @shows_uncovered { "page" }}>
+view ScreenLink(to: Href, children: view()) {
+  <a href={to} aria-current={if @path == "{to}" and not @shows_uncovered { "page" }}>
     children()
   </a>
 }
