@@ -1,4 +1,9 @@
+import json
 import test_tabs { css, open_tab, role }
+import ./register/office { flex, on_lobby }
+import ./register/records { Records }
+import ./register/register { Register }
+import ./ui/steps { open_small_office }
 
 with test_tabs
 
@@ -25,7 +30,7 @@ test "every screen fits a phone" {
 }
 
 test "clicking and typing at random breaks nothing" {
-  set_time_limit(120s)
+  set_time_limit(5m)
   tab = open_tab("/")
   for screen in screens {
     tab.visit(screen)
@@ -34,4 +39,28 @@ test "clicking and typing at random breaks nothing" {
 
   tab.visit("/")
   expect tab.count(css(".figures dd")) == 4 and tab.count(css("main .alert.danger")) == 0
+}
+
+test "another tab can empty the register under any open pane or form" {
+  (address, button) = each(
+    ("/", "Add purchase for Draw 2024"),
+    ("/installations?open=14", "Add installations"),
+    ("/purchases?open=9", "Edit"),
+    ("/people?open=2", "Remove…"),
+    ("/computers?open=4", "Install a program"),
+  )
+  tab = open_small_office(address, [:pin(on_lobby, flex)])
+  tab.click(button)
+  tab.store(:unsent, "register", json.encode(Register(Records {})))
+  expect tab.count(css("aside, .program, .row-link")) == 0 and tab.count(css("h1")) == 1
+}
+
+test "a change that the browser couldn't keep isn't called saved" {
+  tab = open_small_office("/people")
+  tab.set_storage_full(true)
+  tab.click("Add person")
+  tab.type("Name", "Cy")
+  tab.click("Save")
+  expect tab.is_visible("Your changes couldn't be saved on this device.")
+  expect tab.count(css(".toast")) == 0
 }

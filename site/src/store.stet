@@ -34,6 +34,9 @@ pub fn try_change(change: Change, done: Str) fails Refusal {
 
   impact = Impact(before.coverage(), @coverage)
   if before != @current { @history.record(before) }
+
+  // The slot has its own notice for this, which a toast would contradict.
+  if @saved.has_failed { return }
   is_worse = impact.short_after > impact.short_before
   toasts.show(
     "{done} {impact.news().join(" ")}".trim(),

@@ -21,7 +21,7 @@ strong :global(a:not(:hover)) { color: inherit; text-decoration: none; }
 small { color: var(--muted-foreground); }
 
 svg { width: 100%; height: 100%; }
-path { fill: var(--tone); opacity: 0.38; stroke: var(--card); vector-effect: non-scaling-stroke; }
+path { fill: var(--tone); opacity: 0.38; }
 path:hover { opacity: 0.65; }
 path.faded { opacity: 0.08; }
 
