@@ -1,5 +1,5 @@
-import test_tabs { css }
-import ../register/office { flex, named, old_box, on_lobby }
+import test_tabs { css, open_tab }
+import ../register/office { flex, named, old_box, on_bo_desk, on_lobby }
 import ./steps { open_small_office }
 
 with test_tabs
@@ -50,4 +50,21 @@ test "the pane's links lead to the computer, the user and the purchase" {
   tab = open_small_office("/installations?open=13")
   tab.click(css("aside a", text: name))
   expect tab.address() == address and tab.texts(css("aside h2")) == [name]
+}
+
+test "the table can be narrowed to one program, whose shared computer has no per-person seat" {
+  tab = open_tab("/installations")
+  tab.click("Filter by Programs")
+  tab.click(css("label", showing: "Pixelwright"))
+  tab.press("escape")
+  expect steps.rows(tab).size == 7
+  tab.click("Pixelwright Standard on PRINT-ROOM")
+  expect tab.is_visible(
+    "This edition's licenses are all per person, and this computer has no user."
+  )
+}
+
+test "the pane counts another purchase's spare seats" {
+  tab = open_small_office("/installations?open=14", [:uninstall(on_bo_desk)])
+  expect tab.texts(css(".offers small"))[0] == "1 seat spare"
 }

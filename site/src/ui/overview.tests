@@ -1,6 +1,6 @@
 import test_tabs { css, open_tab }
 import ./steps { open_small_office }
-import ../register/office { named }
+import ../register/office { flex, named }
 
 with test_tabs
 
@@ -40,4 +40,9 @@ test "the overview admits it when a search was cut short" {
   tab.store(:unsent, "register", saved.replace(`"doubts":[]`, `"doubts":[[1,1]]`))
   expect tab.has_text(css("hgroup"), "might cover up to 1 more.")
   expect tab.has_text(css(".card"), "might cover up to 1 more.")
+}
+
+test "a program's bar is filled as far as it's covered" {
+  tab = open_small_office("/", [:remove_purchase(flex)])
+  expect tab.attribute(css(".meter > span"), "style") == "width: 75%;"
 }

@@ -58,3 +58,10 @@ test "removing a program asks first, and says what goes with it" {
   expect last_toast(tab) == "Program removed."
   expect tab.texts(css("h1")) == ["Nothing is installed yet"]
 }
+
+test "a gap suggests a seat for each uncovered installation" {
+  tab = open_tab("/")
+  tab.click(css(".program strong", text: "Folio PDF"))
+  tab.click("Add purchase for Folio PDF 9")
+  expect tab.value("Seats") == "2" and tab.is_visible("The shortfall goes from 5 to 3.")
+}
