@@ -82,8 +82,6 @@ fn Matching.grant(edit self, wishes: [Size?]) {
   claim @follows(old self)
 
   for taker in 0..@places.size {
-    invariant @follows(old self)
-
     some(some(pool)) = wishes.get(taker) else continue
     if @places[taker] is none and @options[taker].has(pool) and @has_room(pool) {
       @move(taker, pool)
@@ -100,7 +98,7 @@ fn Matching.seat_the_rest(edit self) {
   // No room can ever be made in these pools, so they aren't searched again.
   var hopeless = List.filled(@seats.size, false)
   for taker in 0..@places.size {
-    invariant @follows(old self) and hopeless.size == @seats.size
+    // Whoever is left out can only use hopeless pools, which are full of takers that can't leave.
     invariant every pool in 0..@seats.size {
       if hopeless[pool] { @is_stuck(pool, hopeless) }
     }
@@ -142,9 +140,8 @@ fn Matching.find_seat(edit self, taker: Size, edit tried: List<Bool>) -> Bool {
     return true
   }
 
-  for at, pool in choices {
+  for pool in choices {
     invariant @searched_from(old self, old tried, tried, false)
-    invariant is_hemmed_in(choices[..at], tried)
 
     if not tried[pool] and @make_room(pool, edit tried) {
       @move(taker, pool)

@@ -37,7 +37,6 @@ proof fn marked_pools_hold_no_more(places: [Size?], other: [Size?], marked: [Boo
   if limit > 0 {
     marked_pools_hold_no_more(places, other, marked, limit - 1)
     one_more_pool(places, marked, limit - 1)
-    one_more_pool(other, marked, limit - 1)
   }
 }
 

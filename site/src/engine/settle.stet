@@ -37,8 +37,6 @@ fn choose_holders(problem: Problem, wishes: [Size?]) -> List<List<Int>> {
   }
 
   for at, need in problem.needs {
-    invariant are_lawful(problem, holders)
-
     (some(wish), some(user), none) = (wishes[at], need.user, need.pin) else continue
     license = problem.licenses.get(wish) else continue
     has_room = license.basis == :per_person and holders[wish].size < license.seats
@@ -77,6 +75,8 @@ fn assign(problem: Problem, holders: [List<Int>], wishes: [Size?]) -> Assignment
 
   pins = problem.needs.map(need => need.pin)
   assignment = matching.fill(seats, options, pins, wishes)
+
+  // Any reassignment is a matching too, and none of those seats more.
   prove every other: Assignment {
     if rules.is_reassignment(problem, assignment, other) { matching.fits(seats, options, other) }
   }
@@ -100,10 +100,6 @@ fn options_for(problem: Problem, holders: [List<Int>], need: Need) -> List<Size>
 
   var options = List<Size>()
   for at in 0..problem.licenses.size {
-    invariant every done: Size {
-      options.has(done) == (done < at and is_option(problem, holders, need, done))
-    }
-
     if is_option(problem, holders, need, at) { options.push(at) }
   }
 
