@@ -21,9 +21,16 @@ pub fn replan(
   previous = open.map(at => wishes[at])
 
   choice = bundles.choose(rest, effort)
-  searched = arrange(rest, choice.bundles, previous)
-  kept = arrange(rest, bundles_in(rest, previous), previous)
-  plan = if is_worth_moving(rest, kept, searched) { searched } else { kept }
+  var plan = arrange(rest, bundles_in(rest, previous), previous)
+  var searched = arrange(rest, choice.bundles, previous)
+  if is_worth_moving(rest, plan, searched) { plan = searched }
+
+  // Starting from this plan may free a seat too, which shouldn't wait for some later edit.
+  loop {
+    searched = arrange(rest, choice.bundles, plan)
+    if not is_worth_moving(rest, plan, searched) { break }
+    plan = searched
+  }
 
   for index, at in open { wishes[at] = plan[index] }
   uncovered(plan) - choice.floor

@@ -54,6 +54,12 @@ test "a pinned per-person seat covers its holder's other computers" {
     == [1, 1]
 }
 
+test "a seat that can be freed is freed at once, and not at some later edit" {
+  licenses = [machines(1, 1), people(1, 1, covers_older: true), machines(2, 1, covers_older: true)]
+  needs = [need(0, 1), need(1, 1), need(1, 1), need(0, 2), need(0, 0), need(0, 2), need(0, 0)]
+  expect planned(licenses, needs, previous: [0, 1, 2, 1]).0 == [1, 1, 1, 2, none, 2, none]
+}
+
 // The model is written from SPEC.md alone, and shares nothing with the planner.
 fn is_lawful(licenses: [License], needs: [Need], chosen: [Size?]) -> Bool {
   var used = List.filled(licenses.size, Set<Int>())
