@@ -4,7 +4,7 @@ import ./records {
   Computer, ComputerId, EditionId, Installation, InstallationId, Person, PersonId, Program,
   ProgramId, Purchase, PurchaseId, Records, SavedView, Software,
 }
-import ./refusals { Refusal }
+import ./refusals { Refusal, pins_are_linked }
 
 // A record that's saved with no id is added.
 pub type Change =
@@ -35,26 +35,61 @@ pub data Departure {
   released: List<InstallationId> = [],
 }
 
-// Whether the manager is asking for this very pin to change.
-pub spec fn Change.names_pin(self, id: InstallationId) -> Bool {
+// Whether the manager is asking for this very pin to go.
+pub spec fn Change.releases_pin(self, id: InstallationId) -> Bool {
   match self {
-    :pin(named, _) | :unpin(named) => named == id
+    :unpin(named) => named == id
     :depart(departure) => departure.released.has(id)
     else => false
   }
 }
 
-// A pin lasts as long as its installation, unless the change names it.
+// Whether the manager is asking for this very installation to go.
+pub spec fn Change.removes(self, records: Records, id: InstallationId) -> Bool {
+  installation = records.installations.get(id) else return false
+  match self {
+    :uninstall(named) => named == id
+    :remove_program(program) => installation.software.program == program
+    :remove_computer(computer) => installation.computer == computer
+    :depart(departure) => records.user_of(installation) == departure.person
+      and departure.fates.get(installation.computer) is none | some(:wiped)
+    else => false
+  }
+}
+
+// The installations that a change removes are gone. Each other one is still of the same program and
+// on the same computer, and has the same edition unless the change gives it another.
+pub spec fn Change.spares_installations(self, before: Records, after: Records) -> Bool {
+  every id, was in before.installations {
+    if @removes(before, id) {
+      not after.installations.has(id)
+    } else if self is :change_edition(named, edition) and named == id {
+      after.installations.get(id)
+        == Installation { ..was, software: Software { ..was.software, edition } }
+    } else {
+      after.installations.get(id) == was
+    }
+  }
+}
+
+// No pin is made, moved or dropped, unless the change names it or removes its installation.
 pub spec fn Change.spares_pins(self, before: Records, after: Records) -> Bool {
-  every id, purchase in before.pins {
-    after.pins.get(id) == purchase or not after.installations.has(id) or @names_pin(id)
+  every id: InstallationId {
+    if self is :pin(named, purchase) and named == id {
+      after.pins.get(id) == purchase
+    } else if @releases_pin(id) or @removes(before, id) {
+      not after.pins.has(id)
+    } else {
+      after.pins.get(id) == before.pins.get(id)
+    }
   }
 }
 
 // The result may be one that a register refuses.
 pub fn Change.apply(self, edit records: Records) fails Refusal {
+  proved require records.has_fresh_ids() and pins_are_linked(records)
+  claim if succeeds { @spares_installations(old records, records) }
   claim if succeeds { @spares_pins(old records, records) }
-  claim if succeeds and self is :pin(id, purchase) { records.pins.get(id) == purchase }
 
   if @edits_missing_record(records) { fail Refusal.gone }
   match self {
@@ -100,7 +135,8 @@ fn Change.edits_missing_record(self, records: Records) -> Bool {
 }
 
 fn install(edit records: Records, software: Software, computers: [ComputerId]) {
-  claim identical(records.pins, (old records).pins)
+  proved require records.has_fresh_ids()
+  claim records.adds_to(old records)
 
   for computer in computers {
     records.installations[InstallationId(records.new_id())] = Installation { computer, software }
@@ -108,8 +144,13 @@ fn install(edit records: Records, software: Software, computers: [ComputerId]) {
 }
 
 fn uninstall(edit records: Records, ids: [InstallationId]) {
-  claim every id, purchase in (old records).pins {
-    records.pins.get(id) == purchase or not records.installations.has(id)
+  claim every id: InstallationId {
+    records.pins.get(id) == if ids.has(id) { none } else { (old records).pins.get(id) }
+  }
+
+  claim every id: InstallationId {
+    records.installations.get(id)
+      == if ids.has(id) { none } else { (old records).installations.get(id) }
   }
 
   records.installations.retain((id, _) => not ids.has(id))
@@ -119,8 +160,17 @@ fn uninstall(edit records: Records, ids: [InstallationId]) {
 fn Departure.fate(self, computer: ComputerId) -> Fate { @fates.get(computer) else :wiped }
 
 fn Departure.apply(self, edit records: Records) {
+  claim Change.depart(self).spares_installations(old records, records)
+  claim Change.depart(self).spares_pins(old records, records)
+
   wiped = records.computers_of(@person).filter(id => @fate(id) == :wiped)
-  uninstall(edit records, records.installed(it => wiped.has(it.computer)))
+  removed = records.installed(it => wiped.has(it.computer))
+  prove every id, installation in records.installations {
+    removed.has(id) == wiped.has(installation.computer)
+  }
+
+  prove every id: InstallationId { removed.has(id) == Change.depart(self).removes(records, id) }
+  uninstall(edit records, removed)
   records.pins.retain((id, _) => not @released.has(id))
   records.people.swap_remove(@person)
   for id in records.computers_of(@person) {

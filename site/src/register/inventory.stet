@@ -56,7 +56,8 @@ fn cell(reader: csv.Reader, column: Str) -> Text {
 
 // Records are matched by name, and none that's already there is changed, but for new editions.
 pub fn add_inventory(edit records: Records, lines: [Line]) {
-  claim identical(records.pins, (old records).pins)
+  proved require records.has_fresh_ids()
+  claim records.adds_to(old records)
 
   var names = Names {
     people: Map.of_pairs(records.people.map((id, it) => (name_key(it.name), id))),

@@ -66,6 +66,19 @@ pub fn Records.new_id(edit self) -> Int {
   @last_id
 }
 
+// No new id is an installation's, so a new installation can't take the place of one, or get its
+// pin.
+pub spec fn Records.has_fresh_ids(self) -> Bool {
+  every id, _ in @installations { Int(id) <= @last_id }
+}
+
+// The earlier installations and pins are just as they were.
+pub spec fn Records.adds_to(self, earlier: Records) -> Bool {
+  identical(@pins, earlier.pins)
+    and @last_id >= earlier.last_id
+    and every id, installation in earlier.installations { @installations.get(id) == installation }
+}
+
 pub fn Records.edition_number(self, software: Software) -> Size? {
   (try @programs.get(software.program)).editions.find_where(
     edition => edition.id == software.edition
@@ -100,6 +113,8 @@ pub fn Records.user_of(self, installation: Installation) -> PersonId? {
 pub fn Records.person_name(self, id: PersonId?) -> Str { @people[id else return ""].name }
 
 pub fn Records.computers_of(self, person: PersonId) -> List<ComputerId> {
+  claim every id: ComputerId { result.has(id) == (@computers.get(id)?.user == person) }
+
   @computers.filter((_, computer) => computer.user == person).keys()
 }
 

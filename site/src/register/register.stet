@@ -16,7 +16,7 @@ pub type Register {
   assignments: Assignments = Map(),
   pub readonly doubts: Map<ProgramId, Int> = Map(),
 }
-  claim pins_can_be_kept(@records)
+  claim pins_can_be_kept(@records) and @records.has_fresh_ids()
 
 pub data Saved is Json { records: Records, assignments: Assignments, doubts: Map<ProgramId, Int> }
 
@@ -41,7 +41,7 @@ pub fn Register.new(records: Records) -> Register fails Refusal {
 
 pub fn Register.after(self, change: Change) -> Register fails Refusal {
   claim if succeeds { change.spares_pins(@records, result.records) }
-  claim if succeeds and change is :pin(id, purchase) { result.records.pins.get(id) == purchase }
+  claim if succeeds { change.spares_installations(@records, result.records) }
 
   var records = copy @records
   change.apply(edit records)

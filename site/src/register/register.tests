@@ -1,9 +1,9 @@
 import ./changes { Departure, Fate }
 import ./office {
   ann, ann_desk, ann_laptop, bo, bo_desk, draw, draw_2020, draw_2024, flex, lobby, named, old_box,
-  on_ann_desk, on_bo_desk, on_lobby,
+  on_ann_desk, on_ann_laptop, on_bo_desk, on_lobby,
 }
-import ./records { Computer, Person, Program, Purchase, PurchaseId }
+import ./records { Computer, InstallationId, Person, Program, Purchase, PurchaseId }
 
 fn office_after(changes: [Change]) -> Register {
   var register = Register(office.small_office())
@@ -71,6 +71,22 @@ test "a departing person's pin has to be released by name" {
 
   left = pinned.after(:depart(Departure { person: ann, fates, released: [on_ann_desk] }))
   expect covering(left) == [flex, named, named, old_box]
+}
+
+test "a removal takes just its own installations, and their pins" {
+  pinned = office_after([:pin(on_ann_desk, named), :pin(on_bo_desk, flex), :pin(on_lobby, old_box)])
+  fates = Map.of_pairs([(ann_laptop, Fate.shared), (bo_desk, Fate.wiped)])
+  cases: List<(Change, List<InstallationId>)> = [
+    (:uninstall(on_bo_desk), [on_ann_desk, on_ann_laptop, on_lobby]),
+    (:remove_computer(lobby), [on_ann_desk, on_ann_laptop, on_bo_desk]),
+    (:depart(Departure { person: ann, fates }), [on_ann_laptop, on_bo_desk, on_lobby]),
+    (:remove_program(draw), []),
+  ]
+  for (change, left) in cases {
+    records = pinned.after(change).records
+    expect records.installations.keys() == left
+    expect records.pins == pinned.records.pins.filter((id, _) => left.has(id))
+  }
 }
 
 type Step = install | uninstall | pin | resize | hand_over | depart
