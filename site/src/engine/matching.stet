@@ -14,6 +14,15 @@ pub spec fn fits(seats: [Size], options: [List<Size>], places: [Size?]) -> Bool 
     and (every pool in 0..seats.size { load(places, pool) <= seats[pool] })
 }
 
+// A taker is only left out if all of its options are full.
+pub spec fn leaves_no_room(seats: [Size], options: [List<Size>], places: [Size?]) -> Bool {
+  every taker, pools in options {
+    if places.get(taker) is some(none) {
+      every pool in pools { pool < seats.size and load(places, pool) == seats[pool] }
+    }
+  }
+}
+
 pub spec fn load(places: [Size?], pool: Int) -> Int { places.count(place => place == pool) }
 
 pub spec fn seated(places: [Size?]) -> Int { places.count(place => place is not none) }
@@ -26,7 +35,7 @@ pub fn fill(seats: [Size], options: [List<Size>], start: [Size?], wishes: [Size?
   }
 
   proved require fits(seats, options, start)
-  claim fits(seats, options, result)
+  claim fits(seats, options, result) and leaves_no_room(seats, options, result)
   claim every taker, place in start { place is none or result[taker] is not none }
   claim every other: Places {
     if fits(seats, options, other) { seated(other) <= seated(result) }
@@ -90,7 +99,7 @@ fn Matching.grant(edit self, wishes: [Size?]) {
 }
 
 fn Matching.seat_the_rest(edit self) {
-  claim @follows(old self)
+  claim @follows(old self) and leaves_no_room(@seats, @options, @places)
   claim every other: Places {
     if fits(@seats, @options, other) { seated(other) <= seated(@places) }
   }

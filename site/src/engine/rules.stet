@@ -9,6 +9,8 @@ pub spec fn keeps_every_rule(problem: Problem, assignment: [Size?], holders: [Li
     and covers_no_more_people_than_bought(problem, assignment, holders)
     and keeps_pins(problem, assignment)
     and no_reassignment_covers_more(problem, assignment)
+    and holders_use_their_seats(problem, assignment, holders)
+    and wastes_no_seat(problem, assignment, holders)
 }
 
 pub spec fn covers_only_what_it_may(problem: Problem, assignment: [Size?]) -> Bool {
@@ -59,6 +61,37 @@ pub spec fn is_reassignment(problem: Problem, assignment: [Size?], other: [Size?
         assignment.get(at) == some(place)
       }
     }
+}
+
+// A license can't be made to look full by listing someone twice, or someone that it doesn't cover.
+pub spec fn holders_use_their_seats(
+  problem: Problem,
+  assignment: [Size?],
+  holders: [List<Int>],
+) -> Bool {
+  every license, users in holders {
+    users.all_distinct(user => user) and every user in users {
+      any at, need in problem.needs {
+        need.user == user and assignment.get(at) is some(some(held)) and held == license
+      }
+    }
+  }
+}
+
+// Each license that could cover an uncovered need is full, and none of its seats is that user's.
+pub spec fn wastes_no_seat(problem: Problem, assignment: [Size?], holders: [List<Int>]) -> Bool {
+  holders.size == problem.licenses.size and every at, need in problem.needs {
+    every index, license in problem.licenses {
+      if assignment.get(at) is some(none) and license.can_cover(need) {
+        match license.basis {
+          :per_machine => load(assignment, index) == license.seats
+          :per_person => holders[index].size == license.seats
+            and need.user is some(user)
+            and not holders[index].has(user)
+        }
+      }
+    }
+  }
 }
 
 pub spec fn is_personal(problem: Problem, license: Int) -> Bool {

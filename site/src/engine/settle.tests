@@ -27,3 +27,14 @@ test "pins are counted by person or by machine, as the license is" {
   expect Problem { licenses: [machines(1)], needs }.bad_pin() == :overbooked(0)
   expect Problem { licenses: [machines(2, edition: 1)], needs }.bad_pin() == :mismatched(0)
 }
+
+test "a spare per-person seat is handed out, though nobody wished for it" {
+  needs = [need(user: 7), need(user: 7), need(), need(user: 8), need(user: 9)]
+  expect settled([people(2)], needs, [none, none, none, none, none]) == some([0, 0, none, 0, none])
+}
+
+test "nobody is handed a second seat for what their first covers" {
+  licenses = [people(1, edition: 1, covers_older: true), people(1), machines(1)]
+  needs = [need(user: 7), need(user: 8), need(edition: 1, user: 8), need(user: 9)]
+  expect settled(licenses, needs, [none, none, none, none]) == some([2, 0, 0, 1])
+}

@@ -1,8 +1,14 @@
-import test_tabs { css, open_tab }
+import test_tabs { BrowserTab, css, open_tab }
 import ./steps { open_small_office }
 import ../register/office { flex, named }
 
 with test_tabs
+
+fn edit_saved(tab: BrowserTab, from: Str, to: Str) {
+  saved = tab.stored(:unsent, "register") else ""
+  expect saved.contains(from)
+  tab.store(:unsent, "register", saved.replace(from, to))
+}
 
 test "a first visit shows the sample office, with the shortest programs first" {
   tab = open_tab("/")
@@ -45,4 +51,12 @@ test "the overview admits it when a search was cut short" {
 test "a program's bar is filled as far as it's covered" {
   tab = open_small_office("/", [:remove_purchase(flex)])
   expect tab.attribute(css(".meter > span"), "style") == "width: 75%;"
+}
+
+test "a spare seat covers those whom the saved assignments leave out" {
+  tab = open_small_office("/")
+  edit_saved(tab, `"assignments":[[11,8],[12,8],`, `"assignments":[`)
+  expect tab.texts(css("h1")) == ["Every installation is covered"]
+  tab.visit("/installations?open=12")
+  expect tab.texts(css(".verdict strong")) == ["Covered by Named"]
 }
