@@ -1,16 +1,30 @@
 // Which purchase covers each installation. Every screen reads this.
+import ../engine/matching
 import ../engine/rules
 import ../engine/settle { Settlement, settle }
 import ../engine/terms { Problem }
 import ./problem { describes, position_of, problem_of }
-import ./records { InstallationId, PurchaseId, Records }
+import ./records { InstallationId, PersonId, PurchaseId, Records }
 import ./refusals { pins_are_linked, pins_can_be_kept }
+
+part coverage_lemmas
 
 pub type Assignments = Map<InstallationId, PurchaseId>
 
 pub type Coverage { pub readonly records: Records, problem: Problem, settlement: Settlement }
   claim describes(@problem, @records) and pins_are_linked(@records)
   claim rules.keeps_every_rule(@problem, @settlement.assignment, @settlement.holders)
+
+// What a purchase's terms allow, in the records' own words.
+pub spec fn may_cover(records: Records, purchase: PurchaseId, id: InstallationId) -> Bool {
+  bought = records.purchases.get(purchase) else return false
+  installation = records.installations.get(id) else return false
+  newest = records.edition_number(bought.software) else return false
+  edition = records.edition_number(installation.software) else return false
+  installation.software.program == bought.software.program
+    and (edition == newest or (bought.covers_older and edition < newest))
+    and (bought.basis == :per_machine or records.user_of(installation) is not none)
+}
 
 // Follows `wished` as far as the rules allow.
 pub fn Coverage.new(records: Records, wished: Assignments) -> Coverage {
@@ -24,6 +38,7 @@ pub fn Coverage.new(records: Records, wished: Assignments) -> Coverage {
 
 pub fn Coverage.purchase_for(self, id: InstallationId) -> PurchaseId? {
   claim if @records.pins.get(id) is some(pinned) { result == pinned }
+  claim if result is some(purchase) { may_cover(@records, purchase, id) }
   claim if @records.installations.position(id) is some(at) {
     position_of(@records, result) == @settlement.assignment[at]
   }
@@ -35,29 +50,85 @@ pub fn Coverage.purchase_for(self, id: InstallationId) -> PurchaseId? {
 pub fn Coverage.is_covered(self, id: InstallationId) -> Bool { @purchase_for(id) is not none }
 
 pub fn Coverage.uncovered(self, ids: [InstallationId]) -> List<InstallationId> {
+  claim result == ids.filter(id => @purchase_for(id) is none)
+
   ids.filter(id => not @is_covered(id))
 }
 
-pub fn Coverage.shortfall(self) -> Int { @settlement.assignment.count(license => license is none) }
+pub fn Coverage.shortfall(self) -> Int {
+  claim result == @records.installations.keys().count(id => @purchase_for(id) is none)
+
+  @settlement.assignment.count(license => license is none)
+}
 
 pub fn Coverage.covered_by(self, purchase: PurchaseId) -> List<InstallationId> {
+  claim result == @records.installations.keys().filter(id => @purchase_for(id) == purchase)
+
   wanted = position_of(@records, purchase) else return []
   var covered = List<InstallationId>()
   for at, license in @settlement.assignment {
+    invariant covered
+      == @records.installations.keys()[..at].filter(id => @purchase_for(id) == purchase)
+
     if license == wanted { covered.push(@records.installations.key_at(at)) }
   }
 
   covered
 }
 
-pub fn Coverage.seats_used(self, purchase: PurchaseId) -> Int {
-  covered = @covered_by(purchase)
-  match @records.purchases[purchase].basis {
-    :per_machine => covered.size
-    :per_person => Set.of(covered.map(id => @records.user_of(@records.installations[id]))).size
+// Whether these are just the users of the computers that a purchase covers.
+spec fn Coverage.are_users_of(self, purchase: PurchaseId, users: Set<PersonId?>) -> Bool {
+  every user: PersonId? {
+    users.has(user) == any id, installation in @records.installations {
+      @purchase_for(id) == purchase and @records.user_of(installation) == user
+    }
   }
 }
 
+fn Coverage.users_of(self, purchase: PurchaseId) -> Set<PersonId?> {
+  claim @are_users_of(purchase, result)
+
+  Set.of(@covered_by(purchase).map(id => @records.user_of(@records.installations[id])))
+}
+
+pub fn Coverage.seats_used(self, purchase: PurchaseId) -> Int {
+  require @records.purchases.has(purchase)
+  claim result == match @records.purchases[purchase].basis {
+    :per_machine => @covered_by(purchase).size
+    :per_person => @users_of(purchase).size
+  }
+
+  claim 0 <= result <= @records.purchases[purchase].seats
+  claim result == @records.purchases[purchase].seats or @covers_all_that_suits(purchase)
+
+  used = match @records.purchases[purchase].basis {
+    :per_machine => @covered_by(purchase).size
+    :per_person => @users_of(purchase).size
+  }
+
+  spec license = @records.purchases.position(purchase) else 0
+  prove used == seats_taken(self, license) by {
+    machines_are_the_load(self, purchase, license)
+    if @records.purchases[purchase].basis == :per_person {
+      users_are_the_holders(self, purchase, license, @users_of(purchase))
+    }
+  }
+
+  proof spare_seats_are_of_no_use(self, purchase, license)
+  used
+}
+
 pub fn Coverage.seats_spare(self, purchase: PurchaseId) -> Int {
+  require @records.purchases.has(purchase)
+  claim result >= 0 and result + @seats_used(purchase) == @records.purchases[purchase].seats
+  claim result == 0 or @covers_all_that_suits(purchase)
+
   @records.purchases[purchase].seats - @seats_used(purchase)
+}
+
+// No installation that this purchase could cover is left without a license.
+pub spec fn Coverage.covers_all_that_suits(self, purchase: PurchaseId) -> Bool {
+  every id, _ in @records.installations {
+    if may_cover(@records, purchase, id) { @purchase_for(id) is not none }
+  }
 }

@@ -1,6 +1,6 @@
 // Why an installation is covered as it is.
 import ../engine/terms { Mismatch }
-import ./coverage { Coverage }
+import ./coverage { Coverage, may_cover }
 import ./problem { license_of, need_of }
 import ./records { InstallationId, PurchaseId }
 
@@ -9,14 +9,32 @@ pub type Fit = covering | spare(Int) | full | unsuited(Mismatch)
 
 pub data Offer { key purchase: PurchaseId, fit: Fit }
 
+// A seat is never called spare beside an uncovered installation that could use it.
+pub spec fn is_true_of(coverage: Coverage, id: InstallationId, offer: Offer) -> Bool {
+  is_allowed = may_cover(coverage.records, offer.purchase, id)
+  match offer.fit {
+    :covering => coverage.purchase_for(id) == offer.purchase
+    :spare(seats) => is_allowed
+      and seats == coverage.seats_spare(offer.purchase)
+      and seats > 0
+      and coverage.purchase_for(id) is not none
+    :full => is_allowed and coverage.seats_spare(offer.purchase) == 0
+    :unsuited(_) => not is_allowed
+  }
+}
+
 // Each purchase of the installation's program, with those that could cover it first.
 pub fn offers_for(coverage: Coverage, id: InstallationId) -> List<Offer> {
+  claim every offer in result { is_true_of(coverage, id, offer) }
+
   purchases = coverage.records.purchases_of(coverage.records.installations[id].software.program)
   offers = purchases.map(purchase => Offer { purchase, fit: fit_of(coverage, purchase, id) })
   offers.sorted_by(offer => offer.fit is :unsuited(_))
 }
 
 fn fit_of(coverage: Coverage, purchase: PurchaseId, id: InstallationId) -> Fit {
+  claim is_true_of(coverage, id, Offer { purchase, fit: result })
+
   if coverage.purchase_for(id) == purchase { return :covering }
   license = license_of(coverage.records, coverage.records.purchases[purchase])
   if license.mismatch(need_of(coverage.records, id)) is some(mismatch) {
