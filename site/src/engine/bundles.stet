@@ -1,6 +1,6 @@
 // A per-person seat can cover several of its holder's needs, which are then a bundle. Once the
 // bundles are chosen, the rest is a plain matching. This searches for the best choice.
-import ./floor { shortfall_floor }
+import ./prices { Market }
 import ./tally { Tally }
 import ./terms { Problem }
 
@@ -20,7 +20,7 @@ pub fn choose(problem: Problem, effort: Int) -> Choice {
 
   // The greedy choice usually reaches the floor, and then there's nothing better to look for.
   (greedy, _) = search(start, stacks, 1)
-  floor = shortfall_floor(problem, greedy.shortfall)
+  floor = Market.of(problem, greedy.shortfall).floor
   if greedy.shortfall == floor { return Choice { bundles: greedy.bundles(stacks), floor } }
 
   (wide, is_complete) = search(start, stacks, max(1, effort / max(1, stacks.size)))

@@ -166,3 +166,11 @@ test "tangled offices of 30 people are solved beyond doubt" {
   (plan, doubt) = planned(licenses, needs)
   expect is_lawful(licenses, needs, plan) and doubt == 0
 }
+
+// The prices once settled too slowly here, and the page said that 10 more might be covered.
+test "a large office that's covered as well as it can be raises no doubt" {
+  set_time_limit(120s)
+  Problem { licenses, needs } = large_office(133, 300)
+  (plan, doubt) = planned(licenses, needs)
+  expect (uncovered(plan), doubt) == (16, 0)
+}
