@@ -2,6 +2,7 @@
 // Nothing here is proved, since settle.stet has the last word.
 import ./bundles { Bundle }
 import ./matching
+import ./prices { Market }
 import ./terms { Assignment, License, Problem }
 
 // Revises the wishes of one program's needs, which begin as what covered them before. Returns how
@@ -13,11 +14,7 @@ pub fn replan(
   effort: Int = bundles.usual_effort,
 ) -> Int {
   open = follow_pins(problem, program, edit wishes)
-  rest = Problem {
-    licenses: unpinned_seats(problem, program),
-    needs: open.map(at => problem.needs[at]),
-  }
-
+  rest = without_pins(problem, program, open)
   previous = open.map(at => wishes[at])
 
   choice = bundles.choose(rest, effort)
@@ -34,6 +31,18 @@ pub fn replan(
 
   for index, at in open { wishes[at] = plan[index] }
   uncovered(plan) - choice.floor
+}
+
+// The prices from which floor.stet is likeliest to show that a program's shortfall can't be less.
+pub fn prices_for(problem: Problem, program: Int, shortfall: Int) -> List<Size> {
+  var wishes = problem.needs.map(need => need.pin)
+  open = follow_pins(problem, program, edit wishes)
+  var prices = Market.of(without_pins(problem, program, open), shortfall).prices
+  for at, license in problem.licenses {
+    if license.program != program { prices[at] = 0 }
+  }
+
+  prices
 }
 
 // A move has to cover more, or else free a seat while the same needs stay covered.
@@ -64,6 +73,10 @@ fn follow_pins(problem: Problem, program: Int, edit wishes: Assignment) -> List<
   }
 
   open
+}
+
+fn without_pins(problem: Problem, program: Int, open: [Size]) -> Problem {
+  Problem { licenses: unpinned_seats(problem, program), needs: open.map(at => problem.needs[at]) }
 }
 
 // Other programs' licenses stay in the list with no seats, so that positions don't change.

@@ -16,7 +16,8 @@ pub data Market { prices: List<Size>, floor: Int }
 
 // Stops early if the floor reaches `best_known`. The problem has only one program, and no pins.
 pub fn Market.of(problem: Problem, best_known: Int) -> Market {
-  stocked = List.filled_by(problem.licenses.size, at => at).filter(at => problem.licenses[at].seats > 0)
+  stocked =
+    List.filled_by(problem.licenses.size, at => at).filter(at => problem.licenses[at].seats > 0)
   found = haggle(stocked.map(at => problem.licenses[at]), buyers_of(problem.needs), best_known)
 
   // Nobody would pay this much for a seat, so it's the price of those that can't be had.
@@ -36,7 +37,10 @@ fn haggle(licenses: [License], buyers: Map<List<Need>, Int>, best_known: Int) ->
     (rounded_fines, _) = trade(licenses, rounded, buyers)
     if max(fines, rounded_fines) > most_fines {
       most_fines = max(fines, rounded_fines)
-      best = Market { prices: if fines > rounded_fines { prices } else { rounded }, floor: most_fines.ceil_div(fine) }
+      best = Market {
+        prices: if fines > rounded_fines { prices } else { rounded },
+        floor: most_fines.ceil_div(fine),
+      }
     }
 
     imbalance = excess.sum(seats => F64(seats) * F64(seats)).sqrt()

@@ -94,6 +94,28 @@ pub spec fn wastes_no_seat(problem: Problem, assignment: [Size?], holders: [List
   }
 }
 
+// However all the seats are lawfully handed out, at least `floor` of the program's needs go
+// without.
+pub spec fn none_leaves_fewer(problem: Problem, program: Int, floor: Int) -> Bool {
+  every other: Assignment {
+    every holders: List<List<Int>> {
+      if is_lawful(problem, other, holders) { shortfall_of(problem, other, program) >= floor }
+    }
+  }
+}
+
+pub spec fn is_lawful(problem: Problem, assignment: [Size?], holders: [List<Int>]) -> Bool {
+  covers_only_what_it_may(problem, assignment)
+    and covers_no_more_machines_than_bought(problem, assignment)
+    and covers_no_more_people_than_bought(problem, assignment, holders)
+    and keeps_pins(problem, assignment)
+}
+
+pub spec fn shortfall_of(problem: Problem, assignment: [Size?], program: Int) -> Int {
+  range_list(0, problem.needs.size)
+    .count(at => problem.needs[at].program == program and assignment.get(at) is some(none))
+}
+
 pub spec fn is_personal(problem: Problem, license: Int) -> Bool {
   problem.licenses.get(license) is some(found) and found.basis == :per_person
 }
