@@ -8,17 +8,23 @@ import ./register/changes { Change }
 import ./register/coverage { Coverage }
 import ./register/impact { Impact }
 import ./register/refusals { Refusal }
-import ./register/register { Register }
+import ./register/register { Register, read_register }
 import ./register/sample { sample_register }
 
 // An undo after another tab's change would erase that change.
-live saved =
-  storage.slot("register", sample_register(), area: :unsent, on.outside_change: @history.clear())
+live saved = storage.slot(
+  "register",
+  sample_register(),
+  from_text: read_register,
+  area: :unsent,
+  on.outside_change: @history.clear(),
+)
 
 var history = History<Register>.new(max_steps: 100)
 
 pub live current = @saved.value
 pub live coverage = @current.coverage()
+pub live doubts = @coverage.doubts()
 pub live records = @current.records
 pub live people_by_name = sorted_people()
 pub live is_unreadable = @saved.is_unreadable

@@ -7,8 +7,8 @@ import ./terms { Problem }
 // The positions of needs that share one seat.
 pub type Bundle = List<Size>
 
-// No choice of bundles leaves fewer than `floor` needs uncovered.
-pub data Choice { bundles: List<Bundle>, floor: Int }
+// If the search tried every choice, `least_shortfall` is what the best one leaves uncovered.
+pub data Choice { bundles: List<Bundle>, least_shortfall: Int? = none }
 
 // How many branches a search may follow in all, so that an edit never keeps the page busy for long.
 pub const usual_effort = 20_000
@@ -21,11 +21,14 @@ pub fn choose(problem: Problem, effort: Int) -> Choice {
   // The greedy choice usually reaches the floor, and then there's nothing better to look for.
   (greedy, _) = search(start, stacks, 1)
   floor = Market.of(problem, greedy.shortfall).floor
-  if greedy.shortfall == floor { return Choice { bundles: greedy.bundles(stacks), floor } }
+  if greedy.shortfall == floor { return Choice { bundles: greedy.bundles(stacks) } }
 
   (wide, is_complete) = search(start, stacks, max(1, effort / max(1, stacks.size)))
   best = if wide.shortfall < greedy.shortfall { wide } else { greedy }
-  Choice { bundles: best.bundles(stacks), floor: if is_complete { best.shortfall } else { floor } }
+  Choice {
+    bundles: best.bundles(stacks),
+    least_shortfall: if is_complete { best.shortfall } else { none },
+  }
 }
 
 // One user's needs of one edition. `with_older` has their needs of older editions too, and

@@ -5,14 +5,14 @@ import ./matching
 import ./prices { Market }
 import ./terms { Assignment, License, Problem }
 
-// Revises the wishes of one program's needs, which begin as what covered them before. Returns how
-// many more of them the best plan might cover, which is 0 unless the search ran out of effort.
+// Revises the wishes of one program's needs, which begin as what covered them before. If the search
+// tried every way of covering them, this returns the least shortfall that it met.
 pub fn replan(
   problem: Problem,
   program: Int,
   edit wishes: Assignment,
   effort: Int = bundles.usual_effort,
-) -> Int {
+) -> Int? {
   open = follow_pins(problem, program, edit wishes)
   rest = without_pins(problem, program, open)
   previous = open.map(at => wishes[at])
@@ -30,7 +30,7 @@ pub fn replan(
   }
 
   for index, at in open { wishes[at] = plan[index] }
-  uncovered(plan) - choice.floor
+  choice.least_shortfall
 }
 
 // The prices from which floor.stet is likeliest to show that a program's shortfall can't be less.

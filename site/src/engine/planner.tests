@@ -1,5 +1,6 @@
 import random
 import ./examples { machines, need, people }
+import ./floor { shortfall_floor }
 import ./settle { settle }
 import ./terms { Need }
 
@@ -12,8 +13,10 @@ fn planned(
   problem = Problem { licenses, needs }
   if problem.bad_pin() is not none { panic("the test's pins have to fit") }
   var wishes: Assignment = previous + List<Size?>.filled(needs.size - previous.size, none)
-  doubt = replan(problem, 1, edit wishes, effort)
-  (settle(problem, wishes).assignment, doubt)
+  least = replan(problem, 1, edit wishes, effort)
+  plan = settle(problem, wishes).assignment
+  short = uncovered(plan)
+  (plan, short - (least else shortfall_floor(problem, 1, prices_for(problem, 1, short))))
 }
 
 test "a per-person seat goes to whoever has the most computers" {

@@ -1,17 +1,27 @@
 // Which purchase covers each installation. Every screen reads this.
+import ../engine/floor { shortfall_floor }
 import ../engine/matching
+import ../engine/planner
 import ../engine/rules
 import ../engine/settle { Settlement, settle }
 import ../engine/terms { Problem }
 import ./problem { describes, position_of, problem_of }
-import ./records { InstallationId, PersonId, PurchaseId, Records }
+import ./records { InstallationId, PersonId, ProgramId, PurchaseId, Records }
 import ./refusals { pins_are_linked, pins_can_be_kept }
 
 part coverage_lemmas
 
 pub type Assignments = Map<InstallationId, PurchaseId>
 
-pub type Coverage { pub readonly records: Records, problem: Problem, settlement: Settlement }
+// For each program whose search tried every way of covering it, the least shortfall that it met.
+pub type Searched = Map<ProgramId, Int>
+
+pub type Coverage {
+  pub readonly records: Records,
+  problem: Problem,
+  settlement: Settlement,
+  searched: Searched,
+}
   claim describes(@problem, @records) and pins_are_linked(@records)
   claim rules.keeps_every_rule(@problem, @settlement.assignment, @settlement.holders)
 
@@ -27,13 +37,13 @@ pub spec fn may_cover(records: Records, purchase: PurchaseId, id: InstallationId
 }
 
 // Follows `wished` as far as the rules allow.
-pub fn Coverage.new(records: Records, wished: Assignments) -> Coverage {
+pub fn Coverage.new(records: Records, wished: Assignments, searched: Searched = Map()) -> Coverage {
   proved require pins_can_be_kept(records)
   claim identical(result.records, records)
 
   wishes = records.installations.keys().map(id => position_of(records, wished.get(id)))
   problem = problem_of(records)
-  Coverage { records, settlement: settle(problem, wishes), problem }
+  Coverage { records, settlement: settle(problem, wishes), problem, searched }
 }
 
 pub fn Coverage.purchase_for(self, id: InstallationId) -> PurchaseId? {
@@ -45,6 +55,12 @@ pub fn Coverage.purchase_for(self, id: InstallationId) -> PurchaseId? {
 
   at = try @records.installations.position(id)
   @records.purchases.key_at(try @settlement.assignment[at])
+}
+
+pub fn Coverage.assignments(self) -> Assignments {
+  var assignments = Assignments()
+  for id, _ in @records.installations { assignments[id] = @purchase_for(id) else continue }
+  assignments
 }
 
 pub fn Coverage.is_covered(self, id: InstallationId) -> Bool { @purchase_for(id) is not none }
@@ -131,4 +147,46 @@ pub spec fn Coverage.covers_all_that_suits(self, purchase: PurchaseId) -> Bool {
   every id, _ in @records.installations {
     if may_cover(@records, purchase, id) { @purchase_for(id) is not none }
   }
+}
+
+// For each program that might be covered better, how many more of its installations that might
+// cover.
+pub fn Coverage.doubts(self) -> Map<ProgramId, Int> {
+  claim every program, doubt in result { doubt > 0 and @is_near_the_best(program, doubt) }
+  claim every program, _ in @records.programs {
+    result.has(program)
+      or @is_near_the_best(program, 0)
+      or @searched.get(program) == @shortfall_of(program)
+  }
+
+  var doubts = Map<ProgramId, Int>()
+  for program, _ in @records.programs {
+    short = @shortfall_of(program)
+    if short == 0 or @searched.get(program) == short { continue }
+    prices = planner.prices_for(@problem, Int(program), short)
+    floor = shortfall_floor(@problem, Int(program), prices)
+    if floor < short { doubts[program] = short - floor }
+  }
+
+  doubts
+}
+
+// No lawful assignment covers more than `margin` more of the program's installations.
+pub spec fn Coverage.is_near_the_best(self, program: ProgramId, margin: Int) -> Bool {
+  rules.none_leaves_fewer(
+    @problem,
+    Int(program),
+    rules.shortfall_of(@problem, @settlement.assignment, Int(program)) - margin,
+  )
+}
+
+fn Coverage.shortfall_of(self, program: ProgramId) -> Int {
+  claim result == rules.shortfall_of(@problem, @settlement.assignment, Int(program))
+
+  var short = 0
+  for at, need in @problem.needs {
+    if need.program == Int(program) and @settlement.assignment[at] is none { short += 1 }
+  }
+
+  short
 }

@@ -6,7 +6,7 @@
 // Bo and Old for the lobby.
 import ./records {
   Computer, ComputerId, Edition, EditionId, Installation, InstallationId, Person, PersonId, Program,
-  ProgramId, Purchase, PurchaseId, Records, Software,
+  ProgramId, Purchase, PurchaseId, Records, Seats, Software,
 }
 
 pub const draw = ProgramId(1)
@@ -67,4 +67,51 @@ pub fn small_office() -> Records {
   office.installations[on_bo_desk] = Installation { computer: bo_desk, software: draw_2024 }
   office.installations[on_lobby] = Installation { computer: lobby, software: draw_2020 }
   office
+}
+
+// Adds a program with two editions, each of which `half` new people have on two computers. It has
+// `half` per-person seats for either edition, and `half` per-machine seats for each. If `half` is
+// odd, the per-person seats can't be split evenly and one installation goes without, which no
+// prices show.
+pub fn add_split_program(edit office: Records, name: Str, half: Seats) -> ProgramId {
+  program = ProgramId(office.new_id())
+  editions = [1, 2].map(number => Edition { id: EditionId(number), name: "{number}" })
+  office.programs[program] = Program { name, editions }
+  newest = Software { program, edition: EditionId(2) }
+  office.purchases[PurchaseId(office.new_id())] = Purchase {
+    name: "People",
+    software: newest,
+    basis: :per_person,
+    seats: half,
+    covers_older: true,
+  }
+
+  for edition in editions {
+    software = Software { program, edition: edition.id }
+    office.purchases[PurchaseId(office.new_id())] = Purchase {
+      name: "Machines {edition.name}",
+      software,
+      basis: :per_machine,
+      seats: half,
+    }
+
+    for _ in 0..half {
+      user = add_person(edit office)
+      for _ in 0..2 { add_computer_with(edit office, software, user) }
+    }
+  }
+
+  program
+}
+
+pub fn add_person(edit office: Records) -> PersonId {
+  id = PersonId(office.new_id())
+  office.people[id] = Person { name: "Person {Int(id)}" }
+  id
+}
+
+pub fn add_computer_with(edit office: Records, software: Software, user: PersonId?) {
+  computer = ComputerId(office.new_id())
+  office.computers[computer] = Computer { name: "Computer {Int(computer)}", user }
+  office.installations[InstallationId(office.new_id())] = Installation { computer, software }
 }

@@ -3,39 +3,56 @@ import json { Json }
 import ../engine/planner
 import ../engine/terms { Problem }
 import ./changes { Change }
-import ./coverage { Assignments, Coverage }
+import ./coverage { Assignments, Coverage, Searched }
 import ./problem { position_of, problem_of }
 import ./records { ProgramId, Records }
 import ./refusals { Refusal, pins_can_be_kept, refusal }
 
 // The assignments are kept so that an installation stays with its purchase until there's a reason
-// to move it. `doubts` has, for a program whose search was cut short, how many more of its
-// installations the best plan might cover.
+// to move it.
 pub type Register {
   pub readonly records: Records,
   assignments: Assignments = Map(),
-  pub readonly doubts: Map<ProgramId, Int> = Map(),
+  searched: Searched = Map(),
 }
   claim pins_can_be_kept(@records) and @records.has_fresh_ids()
 
+// `doubts` is left empty and never read. It's there because earlier versions of the page require
+// it.
 pub data Saved is Json { records: Records, assignments: Assignments, doubts: Map<ProgramId, Int> }
 
 // What's read from storage or from a backup is tested as a change is.
 pub Register is StandIn {
   fn stand_in(self) -> Saved {
-    Saved { records: @records, assignments: @assignments, doubts: @doubts }
+    Saved { records: @records, assignments: @assignments, doubts: Map() }
   }
 
   fn from_stand_in(take saved: Saved) -> Register? {
-    Saved { records, assignments, doubts } = take saved
-    if refusal(records) is none { Register { records, assignments, doubts } } else { none }
+    Saved { records, assignments, .. } = take saved
+    if refusal(records) is none { Register { records, assignments } } else { none }
   }
+}
+
+// Reads what was saved. Its assignments may be incomplete or poor, so each program that isn't
+// proved to be covered as well as it can be is planned again.
+pub fn read_register(text: Str) -> Register? {
+  var register = try json.try_decode<Register>(text)
+  register.plan_where_in_doubt()
+  register
+}
+
+fn Register.plan_where_in_doubt(edit self) {
+  claim identical(@records, old @records)
+
+  coverage = @coverage()
+  @assignments = coverage.assignments()
+  @replan(coverage.doubts().keys())
 }
 
 pub fn Register.new(records: Records) -> Register fails Refusal {
   if refusal(records) is some(found) { fail found }
   var register = Register { records }
-  register.replan(Records {})
+  register.replan(records.programs.keys())
   register
 }
 
@@ -47,34 +64,39 @@ pub fn Register.after(self, change: Change) -> Register fails Refusal {
   change.apply(edit records)
   if refusal(records) is some(found) { fail found }
   var register = Register { ..self, records }
-  register.replan(@records)
+  register.replan(changed_programs(@records, register.records))
   register
 }
 
 pub fn Register.coverage(self) -> Coverage {
   claim identical(result.records, @records)
 
-  Coverage(@records, @assignments)
+  Coverage(@records, @assignments, @searched)
 }
 
-// Plans again for each program that isn't as it was in the earlier records.
-fn Register.replan(edit self, earlier: Records) {
+fn Register.replan(edit self, programs: [ProgramId]) {
   claim identical(@records, old @records)
 
-  (before, problem) = (problem_of(earlier), problem_of(@records))
+  problem = problem_of(@records)
   ids = @records.installations.keys()
   var wishes = ids.map(id => position_of(@records, @assignments.get(id)))
-  for program in @records.programs.keys() {
-    if part_for(problem, program) != part_for(before, program) {
-      @doubts[program] = planner.replan(problem, Int(program), edit wishes)
+  for program in programs {
+    @searched.swap_remove(program)
+    if planner.replan(problem, Int(program), edit wishes) is some(least) {
+      @searched[program] = least
     }
   }
 
-  @doubts = @doubts.filter((program, doubt) => doubt > 0 and @records.programs.has(program))
+  @searched = @searched.filter((program, _) => @records.programs.has(program))
   @assignments.clear()
   for at, id in ids {
     @assignments[id] = @records.purchases.key_at(wishes[at] else continue)
   }
+}
+
+fn changed_programs(before: Records, after: Records) -> List<ProgramId> {
+  (was, now) = (problem_of(before), problem_of(after))
+  after.programs.keys().filter(program => part_for(was, program) != part_for(now, program))
 }
 
 fn part_for(problem: Problem, program: ProgramId) -> Problem {

@@ -89,6 +89,35 @@ test "a removal takes just its own installations, and their pins" {
   }
 }
 
+fn saved_and_read(register: Register) -> Register {
+  read_register(json.encode(register)) else panic("what was saved can be read")
+}
+
+const first_version_backup: [u8] = embed "first_version_backup.json"
+
+test "a backup from the page's first version is read, and written back as it was" {
+  backup: Text = first_version_backup.utf8_lossy().trim()
+  register = read_register(backup) else panic("it can be read")
+  expect covering(register) == [named, named, none, flex] and json.encode(register) == backup
+}
+
+test "a search that tried every way leaves no doubt, even after saving" {
+  var records = Records {}
+  _ = office.add_split_program(edit records, "Paint", 3)
+  for register in [Register(records), saved_and_read(Register(records))] {
+    expect register.coverage().shortfall() == 1 and register.coverage().doubts().is_empty()
+  }
+}
+
+test "a full search no longer counts once its program has changed" {
+  var records = Records {}
+  paint = office.add_split_program(edit records, "Paint", 35)
+  var register = Register(records)
+  register.searched[paint] = 1
+  register.replan([paint])
+  expect register.coverage().doubts() == Map.of_pairs([(paint, 1)])
+}
+
 type Step = install | uninstall | pin | resize | hand_over | depart
 
 fn change_for(records: Records, step: Step, a: u8, b: u8) -> Change? {
@@ -114,5 +143,5 @@ test "the shortfall doesn't depend on history, and survives saving" (steps: List
     expect register.coverage().shortfall() == Register(register.records).coverage().shortfall()
   }
 
-  expect covering(json.decode<Register>(json.encode(register))) == covering(register)
+  expect covering(saved_and_read(register)) == covering(register)
 }

@@ -41,7 +41,7 @@ view Overview(edit program: Int? = none) at "/" in Layout {
 view Headline(programs: [Standing]) {
   live installed = store.records.installations.size
   live short = store.coverage.shortfall()
-  live doubt = store.current.doubts.values().sum()
+  live doubt = store.doubts.values().sum()
 
   <header>
     <hgroup>

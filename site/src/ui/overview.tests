@@ -1,6 +1,7 @@
 import test_tabs { BrowserTab, css, open_tab }
-import ./steps { open_small_office }
+import ./steps { open_register, open_small_office }
 import ../register/office { flex, named }
+import ../register/register { Register }
 
 with test_tabs
 
@@ -41,11 +42,23 @@ test "the diagram shows what covers each edition of the chosen program" {
 }
 
 test "the overview admits it when a search was cut short" {
-  tab = open_small_office("/", [:remove_purchase(named)])
-  saved = tab.stored(:unsent, "register") else ""
-  tab.store(:unsent, "register", saved.replace(`"doubts":[]`, `"doubts":[[1,1]]`))
-  expect tab.has_text(css("hgroup"), "might cover up to 1 more.")
+  var records = office.small_office()
+  _ = office.add_split_program(edit records, "Paint", 35)
+  _ = office.add_split_program(edit records, "Write", 35)
+  office.add_computer_with(edit records, office.draw_2024, none)
+  tab = open_register("/", Register(records))
+  expect tab.texts(css("h1")) == ["3 installations have no license"]
+  expect tab.has_text(css("hgroup"), "might cover up to 2 more.")
+  expect tab.texts(css(".card h2")) == ["Draw"] and tab.count(css(".card .alert")) == 0
+  tab.click(css(".program strong", text: "Paint"))
   expect tab.has_text(css(".card"), "might cover up to 1 more.")
+}
+
+test "a saved doubt isn't believed" {
+  tab = open_small_office("/", [:remove_purchase(named)])
+  edit_saved(tab, `"doubts":[]`, `"doubts":[[1,1]]`)
+  expect tab.texts(css("hgroup p"))
+    == ["That's after moving flexible licenses around to make room."]
 }
 
 test "a program's bar is filled as far as it's covered" {
@@ -59,4 +72,10 @@ test "a spare seat covers those whom the saved assignments leave out" {
   expect tab.texts(css("h1")) == ["Every installation is covered"]
   tab.visit("/installations?open=12")
   expect tab.texts(css(".verdict strong")) == ["Covered by Named"]
+}
+
+test "saved assignments that give a seat to the wrong person are planned again" {
+  tab = open_small_office("/")
+  edit_saved(tab, `"assignments":[[11,8],[12,8],[13,9],`, `"assignments":[[12,9],[13,8],`)
+  expect tab.texts(css("h1")) == ["Every installation is covered"]
 }

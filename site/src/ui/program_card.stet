@@ -28,7 +28,7 @@ pub view ProgramCard(id: ProgramId) {
       </Menu>
     </header>
     <FlowDiagram flow={Flow(store.coverage, id)}/>
-    if store.current.doubts.get(id) is some(doubt) {
+    if store.doubts.get(id) is some(doubt) {
       <p class="alert warning">
         "There are too many ways to hand out these per-person seats to try them all. "
         "The best way might cover up to {doubt} more."

@@ -7,7 +7,7 @@ import uploads
 import widgets/dialog
 import widgets/menus { Menu, MenuItem }
 import ../register/records { Records }
-import ../register/register { Register }
+import ../register/register { Register, read_register }
 import ../register/sample { sample_register }
 import ../store
 
@@ -61,7 +61,7 @@ view RestoreDialog(on.close) {
     restart if running
 
     text = await Files.read_text(files.first() else return)
-    if json.try_decode<Register>(text else "") is some(backup) {
+    if read_register(text else "") is some(backup) {
       offer(backup, "The backup is restored.")
       await on.close()
     } else {

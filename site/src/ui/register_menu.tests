@@ -25,6 +25,15 @@ test "a backup brings the register and its pins to another browser" {
   expect tab.texts(css(".figures dd")) == ["4", "3", "1", "1"]
 }
 
+test "a backup whose assignments are poor is planned again" {
+  backup = json.encode(Register(office.small_office()))
+  poor = backup.replace("[[11,8],[12,8],[13,9],", "[[12,9],[13,8],")
+  expect poor != backup
+  tab = open_tab("/")
+  restore(tab, poor)
+  expect tab.texts(css("h1")) == ["Every installation is covered"]
+}
+
 test "a backup that's damaged, or whose pins overbook a purchase, is refused" {
   backup = backup_of_pinned_office()
   tab = open_tab("/", browser: "laptop")

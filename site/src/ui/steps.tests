@@ -8,6 +8,10 @@ import ../register/register { Register }
 pub fn open_small_office(address: Str, changes: [Change] = []) -> BrowserTab {
   var register = Register(office.small_office())
   for change in changes { register = register.after(change) }
+  open_register(address, register)
+}
+
+pub fn open_register(address: Str, register: Register) -> BrowserTab {
   tab = open_tab("/")
   tab.store(:unsent, "register", json.encode(register))
   tab.visit(address)
