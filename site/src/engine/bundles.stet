@@ -1,8 +1,8 @@
 // A per-person seat can cover several of its holder's needs, which are then a bundle. Once the
 // bundles are chosen, the rest is a plain matching. This searches for the best choice.
-import ./prices { Market }
+import ./prices { Market, fine, prohibitive_price }
 import ./tally { Tally }
-import ./terms { Problem }
+import ./terms { License, Problem }
 
 // The positions of needs that share one seat.
 pub type Bundle = List<Size>
@@ -20,20 +20,36 @@ pub fn choose(problem: Problem, effort: Int) -> Choice {
 
   // The greedy choice usually reaches the floor, and then there's nothing better to look for.
   (greedy, _) = search(start, stacks, 1)
-  floor = Market.of(problem, greedy.shortfall).floor
-  if greedy.shortfall == floor { return Choice { bundles: greedy.bundles(stacks) } }
+  market = Market.of(problem, greedy.shortfall)
+  var choice = Choice { bundles: greedy.bundles(stacks) }, shortfall = greedy.shortfall
+  if shortfall == market.floor { return choice }
 
-  (wide, is_complete) = search(start, stacks, max(1, effort / max(1, stacks.size)))
-  best = if wide.shortfall < greedy.shortfall { wide } else { greedy }
-  Choice {
-    bundles: best.bundles(stacks),
-    least_shortfall: if is_complete { best.shortfall } else { none },
+  priced = by_saving(problem, market.prices, stacks)
+  for width in [1, max(1, effort / max(1, stacks.size))] {
+    (found, is_complete) = search(start, priced, width)
+    if found.shortfall < shortfall {
+      (choice.bundles, shortfall) = (found.bundles(priced), found.shortfall)
+    }
+
+    if is_complete { choice.least_shortfall = shortfall }
+    if is_complete or shortfall == market.floor { break }
   }
+
+  choice
 }
 
 // One user's needs of one edition. `with_older` has their needs of older editions too, and
-// `editions` has the edition of each of those.
-data Stack { user: Int, edition: Size, needs: Bundle, with_older: Bundle, editions: List<Size> }
+// `editions` has the edition of each of those. The savings are what `needs` and `with_older` would
+// save by sharing a seat, once there are prices.
+data Stack {
+  user: Int,
+  edition: Size,
+  needs: Bundle,
+  with_older: Bundle,
+  editions: List<Size>,
+  exact_saving: Int = 0,
+  flexible_saving: Int = 0,
+}
 
 // The users with the most needs come first, and each user's stacks go from newest to oldest. A
 // need that has no other to share a seat with gets no stack.
@@ -55,6 +71,44 @@ fn stacks_of(problem: Problem) -> List<Stack> {
   stacks
 }
 
+// Puts first the users for whom a seat saves most, so that the close calls are made last.
+fn by_saving(problem: Problem, prices: [Size], take stacks: List<Stack>) -> List<Stack> {
+  var most = Map<Int, Int>()
+  for edit stack in stacks {
+    stack.exact_saving = saving(problem, prices, stack.needs, false)
+    stack.flexible_saving = saving(problem, prices, stack.with_older, true)
+    edit best = most.get_or_insert(stack.user, stack.flexible_saving)
+    best = max(best, stack.flexible_saving)
+    if stack.needs.size > 1 { best = max(best, stack.exact_saving) }
+  }
+
+  stacks.sorted_by(stack => -most[stack.user])
+}
+
+// How much less the needs pay for one per-person seat than for a seat or a fine each.
+fn saving(problem: Problem, prices: [Size], bundle: [Size], is_flexible: Bool) -> Int {
+  needs = bundle.map(at => problem.needs[at])
+  alone = needs.sum(
+    need => min(fine, cheapest(problem, prices, license => license.can_cover(need)) else fine)
+  )
+  together = cheapest(problem, prices, license => {
+    license.basis == :per_person
+      and license.covers_older == is_flexible
+      and needs.all(need => license.can_cover(need))
+  })
+
+  alone - (together else prohibitive_price(problem))
+}
+
+fn cheapest(problem: Problem, prices: [Size], will_do: fn(License) -> Bool) -> Size? {
+  var least: Size? = none
+  for at, license in problem.licenses {
+    if will_do(license) { least = min(prices[at], least else prices[at]) }
+  }
+
+  least
+}
+
 // The seat that a stack is given, if any. The earlier case wins a tie, since sharing leaves more
 // seats spare.
 type Grant = exact | flexible | nothing
@@ -66,7 +120,14 @@ data Branch {
   shortfall: Int,
   grants: List<Grant> = [],
   is_user_covered: Bool = false,
+  saved: Int = 0,
 }
+
+// By its shortfall alone, a branch would look best for spending a seat that a later user needs
+// more. The weight was found by trial.
+const weight_of_savings = 10
+
+fn Branch.rank(self) -> Int { @shortfall * fine - @saved * weight_of_savings }
 
 // Decides one stack at a time, and keeps the `width` best branches that differ. Also returns
 // whether that was all of them, in which case the answer is the best there is.
@@ -82,7 +143,7 @@ fn search(start: Tally, stacks: [Stack], width: Int) -> (Branch, Bool) {
       }
     }
 
-    next.sort_by(branch => branch.shortfall)
+    next.sort_by(branch => branch.rank())
     if next.size > width {
       next.truncate(width)
       is_complete = false
@@ -91,13 +152,16 @@ fn search(start: Tally, stacks: [Stack], width: Int) -> (Branch, Bool) {
     branches = next
   }
 
-  (branches[0], is_complete)
+  (
+    branches.min_by(branch => branch.shortfall) else panic("granting nothing is always possible"),
+    is_complete,
+  )
 }
 
 // Returns none if the grant is of no use, or there's no seat for it.
 fn Branch.after(self, stack: Stack, grant: Grant) -> Branch? {
   if @is_user_covered and grant != :nothing { return none }
-  var tally = copy @tally
+  var tally = copy @tally, saved = @saved
   match grant {
     :nothing => {}
     :exact => {
@@ -105,6 +169,7 @@ fn Branch.after(self, stack: Stack, grant: Grant) -> Branch? {
       if stack.needs.size < 2 or edition.per_person.exact == 0 { return none }
       edition.per_person.exact -= 1
       edition.personal_needs -= stack.needs.size
+      saved += stack.exact_saving
     }
     :flexible => {
       // The oldest seat that will do leaves the newer ones for those who need them.
@@ -112,12 +177,13 @@ fn Branch.after(self, stack: Stack, grant: Grant) -> Branch? {
         try tally.editions[stack.edition..].find_where(edition => edition.per_person.flexible > 0)
       tally.editions[stack.edition + above].per_person.flexible -= 1
       for edition in stack.editions { tally.editions[edition].personal_needs -= 1 }
+      saved += stack.flexible_saving
     }
   }
 
   has_next_stack = stack.with_older.size - stack.needs.size >= 2
   is_user_covered = has_next_stack and (@is_user_covered or grant == :flexible)
-  Branch { shortfall: tally.shortfall(), tally, grants: @grants + [grant], is_user_covered }
+  Branch { shortfall: tally.shortfall(), tally, grants: @grants + [grant], is_user_covered, saved }
 }
 
 fn Branch.bundles(self, stacks: [Stack]) -> List<Bundle> {

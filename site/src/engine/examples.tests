@@ -1,5 +1,6 @@
 // Short ways to write the licenses and needs of one program.
-import ./terms { License, Need }
+import random
+import ./terms { License, Need, Problem }
 
 pub fn machines(seats: Size, edition: Size = 0, covers_older: Bool = false) -> License {
   License { program: 1, edition, covers_older, basis: :per_machine, seats }
@@ -11,4 +12,23 @@ pub fn people(seats: Size, edition: Size = 0, covers_older: Bool = false) -> Lic
 
 pub fn need(edition: Size = 0, user: Int? = none, pin: Size? = none) -> Need {
   Need { program: 1, edition, user, pin }
+}
+
+// Everyone has up to three computers with any of three editions, and at least two of the four
+// purchases are per person. That makes it hard to choose who gets those seats.
+pub fn crowded_office(seed: u64, staff: Int) -> Problem {
+  var dice = random.new(seed), office = Problem { licenses: [], needs: [] }
+  for user in 0..staff {
+    for _ in 0..1 + dice.below(3) {
+      office.needs.push(need(dice.below(3), if user % 10 == 0 { none } else { user }))
+    }
+  }
+
+  for at in 0..4 {
+    var license = machines(1 + dice.below(staff / 2), dice.below(3), dice.below(2) == 0)
+    if at < 2 or dice.below(2) == 0 { license.basis = :per_person }
+    office.licenses.push(license)
+  }
+
+  office
 }

@@ -1,5 +1,5 @@
 import random
-import ./examples { machines, need, people }
+import ./examples { crowded_office, machines, need, people }
 import ./floor { shortfall_floor }
 import ./settle { settle }
 import ./terms { Need }
@@ -176,4 +176,21 @@ test "a large office that's covered as well as it can be raises no doubt" {
   Problem { licenses, needs } = large_office(133, 300)
   (plan, doubt) = planned(licenses, needs)
   expect (uncovered(plan), doubt) == (16, 0)
+}
+
+// Before the search went by prices, 21 of these were left in doubt, by up to 17.
+test "nearly all crowded offices of 200 people are solved beyond doubt" {
+  set_time_limit(5m)
+  seed = each(0..60)
+  Problem { licenses, needs } = crowded_office(u64(seed), 200)
+  (plan, doubt) = planned(licenses, needs)
+  known_doubt = match seed {
+    36 => 2
+    43 => 6
+    53 => 4
+    else => 0
+  }
+
+  expect is_lawful(licenses, needs, plan) and 0 <= doubt <= known_doubt
+  expect planned(licenses, needs, previous: plan).0 == plan
 }

@@ -20,11 +20,13 @@ pub fn Market.of(problem: Problem, best_known: Int) -> Market {
     List.filled_by(problem.licenses.size, at => at).filter(at => problem.licenses[at].seats > 0)
   found = haggle(stocked.map(at => problem.licenses[at]), buyers_of(problem.needs), best_known)
 
-  // Nobody would pay this much for a seat, so it's the price of those that can't be had.
-  var prices = List<Size>.filled(problem.licenses.size, fine * problem.needs.size)
+  var prices = List.filled(problem.licenses.size, prohibitive_price(problem))
   for index, at in stocked { prices[at] = found.prices[index] }
   Market { ..found, prices }
 }
+
+// Nobody would pay this much for a seat, so it's the price of those that can't be had.
+pub fn prohibitive_price(problem: Problem) -> Size { fine * problem.needs.size }
 
 fn haggle(licenses: [License], buyers: Map<List<Need>, Int>, best_known: Int) -> Market {
   var prices = List<Size>.filled(licenses.size, 0), step = F64(fine)
