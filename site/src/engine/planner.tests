@@ -1,6 +1,7 @@
 import random
 import ./examples { crowded_office, machines, need, people }
 import ./floor { shortfall_floor }
+import ./model { least_shortfall }
 import ./settle { settle }
 import ./terms { Need }
 
@@ -127,6 +128,22 @@ test "the shortfall is the least of any assignment, from any start" (seed: u64) 
 
   // A search that's cut short says by how much it may have missed.
   (hasty, hasty_doubt) = planned(licenses, needs, previous, effort: 1)
+  expect uncovered(hasty) - hasty_doubt <= least <= uncovered(hasty)
+}
+
+test "with 20 people and some pins, the shortfall is the least of any assignment" (seed: u64) {
+  set_time_limit(120s)
+  var office = crowded_office(seed, 20), dice = random.new(seed +% 1)
+  for _ in 0..dice.below(8) {
+    at = dice.below(office.needs.size)
+    office.needs[at].pin = dice.below(4)
+    if office.bad_pin() is not none { office.needs[at].pin = none }
+  }
+
+  least = least_shortfall(office)
+  (plan, doubt) = planned(office.licenses, office.needs)
+  expect (uncovered(plan), doubt) == (least, 0)
+  (hasty, hasty_doubt) = planned(office.licenses, office.needs, effort: 1)
   expect uncovered(hasty) - hasty_doubt <= least <= uncovered(hasty)
 }
 
