@@ -7,8 +7,9 @@ import ./terms { License, Problem }
 // The positions of needs that share one seat.
 pub type Bundle = List<Size>
 
-// If the search tried every choice, `least_shortfall` is what the best one leaves uncovered.
-pub data Choice { bundles: List<Bundle>, least_shortfall: Int? = none }
+// No choice of bundles leaves fewer than `floor` needs uncovered. That's known from prices, or
+// else, if `is_exhaustive`, from trying every choice.
+pub data Choice { bundles: List<Bundle>, floor: Int, is_exhaustive: Bool = false }
 
 // How many branches a search may follow in all, so that an edit never keeps the page busy for long.
 pub const usual_effort = 20_000
@@ -21,7 +22,8 @@ pub fn choose(problem: Problem, effort: Int) -> Choice {
   // The greedy choice usually reaches the floor, and then there's nothing better to look for.
   (greedy, _) = search(start, stacks, 1)
   market = Market.of(problem, greedy.shortfall)
-  var choice = Choice { bundles: greedy.bundles(stacks) }, shortfall = greedy.shortfall
+  var choice = Choice { bundles: greedy.bundles(stacks), floor: market.floor }
+  var shortfall = greedy.shortfall
   if shortfall == market.floor { return choice }
 
   priced = by_saving(problem, market.prices, stacks)
@@ -31,8 +33,11 @@ pub fn choose(problem: Problem, effort: Int) -> Choice {
       (choice.bundles, shortfall) = (found.bundles(priced), found.shortfall)
     }
 
-    if is_complete { choice.least_shortfall = shortfall }
-    if is_complete or shortfall == market.floor { break }
+    if is_complete {
+      return Choice { ..choice, floor: shortfall, is_exhaustive: true }
+    }
+
+    if shortfall == market.floor { break }
   }
 
   choice

@@ -5,14 +5,16 @@ import ./matching
 import ./prices { Market }
 import ./terms { Assignment, License, Problem }
 
-// Revises the wishes of one program's needs, which begin as what covered them before. If the search
-// tried every way of covering them, this returns the least shortfall that it met.
+// Either the search tried every way, or the best plan might cover `doubt` more, which is usually 0.
+pub type Outcome = tried_all(least_shortfall: Int) | within(doubt: Int)
+
+// Revises the wishes of one program's needs, which begin as what covered them before.
 pub fn replan(
   problem: Problem,
   program: Int,
   edit wishes: Assignment,
   effort: Int = bundles.usual_effort,
-) -> Int? {
+) -> Outcome {
   open = follow_pins(problem, program, edit wishes)
   rest = without_pins(problem, program, open)
   previous = open.map(at => wishes[at])
@@ -30,7 +32,11 @@ pub fn replan(
   }
 
   for index, at in open { wishes[at] = plan[index] }
-  choice.least_shortfall
+  if choice.is_exhaustive {
+    :tried_all(choice.floor)
+  } else {
+    :within(uncovered(plan) - choice.floor)
+  }
 }
 
 // The prices from which floor.stet is likeliest to show that a program's shortfall can't be less.

@@ -14,10 +14,11 @@ fn planned(
   problem = Problem { licenses, needs }
   if problem.bad_pin() is not none { panic("the test's pins have to fit") }
   var wishes: Assignment = previous + List<Size?>.filled(needs.size - previous.size, none)
-  least = replan(problem, 1, edit wishes, effort)
+  outcome = replan(problem, 1, edit wishes, effort)
   plan = settle(problem, wishes).assignment
   short = uncovered(plan)
-  (plan, short - (least else shortfall_floor(problem, 1, prices_for(problem, 1, short))))
+  if outcome is :tried_all(least) { return (plan, short - least) }
+  (plan, short - shortfall_floor(problem, 1, prices_for(problem, 1, short)))
 }
 
 test "a per-person seat goes to whoever has the most computers" {

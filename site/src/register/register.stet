@@ -9,32 +9,32 @@ import ./records { ProgramId, Records }
 import ./refusals { Refusal, pins_can_be_kept, refusal }
 
 // The assignments are kept so that an installation stays with its purchase until there's a reason
-// to move it.
+// to move it. `doubts` has what each search that was cut short left in doubt. That only saves
+// repeating those searches at each visit, and the page shows `Coverage.doubts`.
 pub type Register {
   pub readonly records: Records,
   assignments: Assignments = Map(),
+  doubts: Map<ProgramId, Int> = Map(),
   searched: Searched = Map(),
 }
   claim pins_can_be_kept(@records) and @records.has_fresh_ids()
 
-// `doubts` is left empty and never read. It's there because earlier versions of the page require
-// it.
 pub data Saved is Json { records: Records, assignments: Assignments, doubts: Map<ProgramId, Int> }
 
 // What's read from storage or from a backup is tested as a change is.
 pub Register is StandIn {
   fn stand_in(self) -> Saved {
-    Saved { records: @records, assignments: @assignments, doubts: Map() }
+    Saved { records: @records, assignments: @assignments, doubts: @doubts }
   }
 
   fn from_stand_in(take saved: Saved) -> Register? {
-    Saved { records, assignments, .. } = take saved
-    if refusal(records) is none { Register { records, assignments } } else { none }
+    Saved { records, assignments, doubts } = take saved
+    if refusal(records) is none { Register { records, assignments, doubts } } else { none }
   }
 }
 
-// Reads what was saved. Its assignments may be incomplete or poor, so each program that isn't
-// proved to be covered as well as it can be is planned again.
+// Reads what was saved. Its assignments may be incomplete or poor, so a program that's in doubt is
+// planned again, unless that's just the doubt that its last search left.
 pub fn read_register(text: Str) -> Register? {
   var register = try json.try_decode<Register>(text)
   register.plan_where_in_doubt()
@@ -46,7 +46,8 @@ fn Register.plan_where_in_doubt(edit self) {
 
   coverage = @coverage()
   @assignments = coverage.assignments()
-  @replan(coverage.doubts().keys())
+  unexplained = coverage.doubts().filter((program, doubt) => @doubts.get(program) != doubt)
+  @replan(unexplained.keys())
 }
 
 pub fn Register.new(records: Records) -> Register fails Refusal {
@@ -82,11 +83,14 @@ fn Register.replan(edit self, programs: [ProgramId]) {
   var wishes = ids.map(id => position_of(@records, @assignments.get(id)))
   for program in programs {
     @searched.swap_remove(program)
-    if planner.replan(problem, Int(program), edit wishes) is some(least) {
-      @searched[program] = least
+    @doubts.swap_remove(program)
+    match planner.replan(problem, Int(program), edit wishes) {
+      :tried_all(least) => @searched[program] = least
+      :within(doubt) => @doubts[program] = doubt
     }
   }
 
+  @doubts = @doubts.filter((program, doubt) => doubt > 0 and @records.programs.has(program))
   @searched = @searched.filter((program, _) => @records.programs.has(program))
   @assignments.clear()
   for at, id in ids {

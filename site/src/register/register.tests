@@ -109,6 +109,16 @@ test "a search that tried every way leaves no doubt, even after saving" {
   }
 }
 
+test "a search isn't repeated if its saved doubt is right, and that doubt is still shown" {
+  poor = json.encode(office_after([])).replace("[[11,8],[12,8],[13,9],", "[[12,9],[13,8],")
+  for (saved, shown) in [(0, 0), (1, 1), (9, 0)] {
+    register = read_register(poor.replace(`"doubts":[]`, "\"doubts\":[[1,{saved}]]"))
+      else panic("it can be read")
+    coverage = register.coverage()
+    expect (coverage.shortfall(), coverage.doubts().values().sum()) == (shown, shown)
+  }
+}
+
 test "a full search no longer counts once its program has changed" {
   var records = Records {}
   paint = office.add_split_program(edit records, "Paint", 35)
@@ -116,6 +126,7 @@ test "a full search no longer counts once its program has changed" {
   register.searched[paint] = 1
   register.replan([paint])
   expect register.coverage().doubts() == Map.of_pairs([(paint, 1)])
+  expect register.doubts == register.coverage().doubts()
 }
 
 type Step = install | uninstall | pin | resize | hand_over | depart
