@@ -6,6 +6,11 @@ import ./ui/installations
 import ./ui/layout { Layout }
 import ./ui/overview
 import ./ui/purchases
+import ./store
+import ./ui/register_menu
+
+// The claims about pins are on `Register.after`, so no screen may save an edit by going around it.
+claim never uses store.replace_all except [register_menu.offer]
 
 view NotFound(error: CallError) at else in Layout {
   <title>"Not found"</title>

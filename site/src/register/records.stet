@@ -80,6 +80,11 @@ pub spec fn Records.adds_to(self, earlier: Records) -> Bool {
 }
 
 pub fn Records.edition_number(self, software: Software) -> Size? {
+  claim if result is some(number) {
+    @programs.get(software.program) is some(program)
+      and program.editions.get(number)?.id == software.edition
+  }
+
   (try @programs.get(software.program)).editions.find_where(
     edition => edition.id == software.edition
   )
