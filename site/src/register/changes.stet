@@ -85,11 +85,24 @@ pub spec fn Change.spares_pins(self, before: Records, after: Records) -> Bool {
   }
 }
 
+// No purchase is altered or lost, unless the change names it or removes its program.
+pub spec fn Change.spares_purchases(self, before: Records, after: Records) -> Bool {
+  every id, was in before.purchases {
+    match self {
+      :save_purchase(some(named), purchase) if named == id => after.purchases.get(id) == purchase
+      :remove_purchase(named) if named == id => not after.purchases.has(id)
+      :remove_program(program) if was.software.program == program => not after.purchases.has(id)
+      else => after.purchases.get(id) == was
+    }
+  }
+}
+
 // The result may be one that a register refuses.
 pub fn Change.apply(self, edit records: Records) fails Refusal {
   proved require records.has_fresh_ids() and pins_are_linked(records)
   claim if succeeds { @spares_installations(old records, records) }
   claim if succeeds { @spares_pins(old records, records) }
+  claim if succeeds { @spares_purchases(old records, records) }
 
   if @edits_missing_record(records) { fail Refusal.gone }
   match self {

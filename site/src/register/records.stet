@@ -66,15 +66,16 @@ pub fn Records.new_id(edit self) -> Int {
   @last_id
 }
 
-// No new id is an installation's, so a new installation can't take the place of one, or get its
-// pin.
+// A new installation or purchase can't take an old one's id, and with it that one's place and pins.
 pub spec fn Records.has_fresh_ids(self) -> Bool {
-  every id, _ in @installations { Int(id) <= @last_id }
+  (every id, _ in @installations { Int(id) <= @last_id })
+    and every id, _ in @purchases { Int(id) <= @last_id }
 }
 
-// The earlier installations and pins are just as they were.
+// The earlier installations, purchases and pins are just as they were.
 pub spec fn Records.adds_to(self, earlier: Records) -> Bool {
   identical(@pins, earlier.pins)
+    and identical(@purchases, earlier.purchases)
     and @last_id >= earlier.last_id
     and every id, installation in earlier.installations { @installations.get(id) == installation }
 }

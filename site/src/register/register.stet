@@ -60,6 +60,7 @@ pub fn Register.new(records: Records) -> Register fails Refusal {
 pub fn Register.after(self, change: Change) -> Register fails Refusal {
   claim if succeeds { change.spares_pins(@records, result.records) }
   claim if succeeds { change.spares_installations(@records, result.records) }
+  claim if succeeds { change.spares_purchases(@records, result.records) }
 
   var records = copy @records
   change.apply(edit records)
