@@ -101,6 +101,12 @@ test "a backup from the page's first version is read, and written back as it was
   expect covering(register) == [named, named, none, flex] and json.encode(register) == backup
 }
 
+test "what filled the gaps in saved assignments is kept, so that a later edit starts from it" {
+  whole = json.encode(office_after([]))
+  partial = whole.replace("[11,8],[12,8],", "")
+  expect partial != whole and read_register(partial).map(it => json.encode(it)) == whole
+}
+
 test "a search that tried every way leaves no doubt, even after saving" {
   var records = Records {}
   _ = office.add_split_program(edit records, "Paint", 3)

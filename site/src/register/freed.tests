@@ -1,0 +1,13 @@
+import ./changes { Departure, Fate }
+import ./office { ann, ann_laptop, bo, flex, named }
+import ./register { Register }
+
+test "a seat that someone else leaves for the freed one is listed too" {
+  before = Register(office.small_office())
+  fates = Map.of_pairs([(ann_laptop, Fate.handed_to(bo))])
+  after = before.after(:depart(Departure { person: ann, fates }))
+  expect freed_by(ann, before.coverage(), after.coverage()) == [
+    Freed { purchase: named, seats: 1, spare_before: 0, spare_after: 0 },
+    Freed { purchase: flex, seats: 0, spare_before: 0, spare_after: 1 },
+  ]
+}
