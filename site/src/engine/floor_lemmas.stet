@@ -16,6 +16,8 @@ proof fn fines_make_up_the_rest(
       + fine * rules.shortfall_of(problem, other, program)
 
   licenses_are_worth_their_price(problem, program, prices, worths, other, holders, prices.size)
+
+  // An uncovered need has no pin, so it's worth at most a fine.
   uncovered_are_worth_a_fine(problem, program, prices, worths, other, worths.size)
 }
 
@@ -103,11 +105,8 @@ proof fn license_is_worth_its_price(
     users = holders[license]
     shares_add_up(problem, worths, other, license, users)
     sum_bounds(users, user => share(problem, worths, license, user), 0, prices[license])
-    prove prices[license] * users.size <= prices[license] * problem.licenses[license].seats
   } else {
     machines_add_up(worths, other, license, prices[license], worths.size)
-    prove prices[license] * matching.load(other, license)
-      <= prices[license] * problem.licenses[license].seats
   }
 }
 

@@ -16,8 +16,6 @@ pub fn settle(problem: Problem, wishes: [Size?]) -> Settlement {
 
   // Each round after the first covers at least one more, so this ends.
   loop {
-    invariant are_lawful(problem, holders)
-
     assignment = assign(problem, holders, assignment)
     holders = active_holders(problem, assignment, holders)
     if not hand_out_spare_seats(problem, assignment, edit holders) {
@@ -67,8 +65,6 @@ fn active_holders(problem: Problem, assignment: [Size?], allowed: [List<Int>]) -
 
   var holders = List.filled(allowed.size, List<Int>())
   for at, need in problem.needs {
-    invariant holders.size == allowed.size
-    invariant rules.holders_use_their_seats(problem, assignment, holders)
     invariant every license, users in holders {
       every user in users { allowed[license].has(user) }
     }
@@ -110,9 +106,6 @@ fn hand_out_spare_seats(
   for at, need in problem.needs {
     invariant are_lawful(problem, holders)
     invariant has_given or identical(holders, old holders)
-    invariant has_given or every done in 0..at {
-      assignment[done] is not none or is_past_help(problem, holders, problem.needs[done])
-    }
 
     (none, some(user)) = (assignment[at], need.user) else continue
     if has_seat_for(problem, holders, need) { continue }

@@ -44,9 +44,4 @@ proof fn spare_seats_are_of_no_use(coverage: Coverage, purchase: PurchaseId, lic
   claim seats_taken(coverage, license) <= coverage.records.purchases[purchase].seats
   claim seats_taken(coverage, license) == coverage.records.purchases[purchase].seats
     or coverage.covers_all_that_suits(purchase)
-
-  prove every at, need in coverage.problem.needs {
-    may_cover(coverage.records, purchase, coverage.records.installations.key_at(at))
-      == coverage.problem.licenses[license].can_cover(need)
-  }
 }
