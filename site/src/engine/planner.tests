@@ -54,6 +54,18 @@ test "a newcomer doesn't take the seat of someone who has one" {
   expect planned([machines(1)], [need(), need()], previous: [none, 0]).0 == [none, 0]
 }
 
+test "handing out a freed seat doesn't cost a colleague theirs" {
+  needs = [0, 1, 1, 2, 2, 3, 3].map(user => need(user: user))
+  expect planned([people(2)], needs, previous: [none, none, none, none, none, 0, 0]).0
+    == [none, 0, 0, none, none, 0, 0]
+}
+
+test "nor does it make two colleagues trade places" {
+  needs = [1, 1, 2, 2, 3, 3].map(user => need(user: user))
+  expect planned([people(2), machines(4)], needs, previous: [1, 1, 1, 1, 0, 0]).0
+    == [0, 0, 1, 1, 0, 0]
+}
+
 test "a pinned per-person seat covers its holder's other computers" {
   expect planned([machines(1), people(1)], [need(user: 1), need(user: 1, pin: 1)], previous: [0]).0
     == [1, 1]
