@@ -32,3 +32,29 @@ pub fn crowded_office(seed: u64, staff: Int) -> Problem {
 
   office
 }
+
+// A few people with up to four installations each, under many small purchases and some pins.
+pub fn tangled_office(seed: u64) -> Problem {
+  var dice = random.new(seed), office = Problem { licenses: [], needs: [] }
+  editions = 1 + dice.below(5)
+  for _ in 0..1 + dice.below(5) {
+    var license = machines(1 + dice.below(3), dice.below(editions), dice.below(2) == 0)
+    if dice.below(2) == 0 { license.basis = :per_person }
+    office.licenses.push(license)
+  }
+
+  for user in 0..2 + dice.below(6) {
+    for _ in 0..1 + dice.below(4) {
+      office.needs.push(need(dice.below(editions), if user == 0 { none } else { user }))
+    }
+  }
+
+  dice.shuffle(edit office.needs)
+  for _ in 0..dice.below(5) {
+    at = dice.below(office.needs.size)
+    office.needs[at].pin = dice.below(office.licenses.size)
+    if office.bad_pin() is not none { office.needs[at].pin = none }
+  }
+
+  office
+}

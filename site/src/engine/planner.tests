@@ -1,5 +1,5 @@
 import random
-import ./examples { crowded_office, machines, need, people }
+import ./examples { crowded_office, machines, need, people, tangled_office }
 import ./floor { shortfall_floor }
 import ./model { least_shortfall }
 import ./settle { settle }
@@ -142,6 +142,62 @@ test "the shortfall is the least of any assignment, from any start" (seed: u64) 
   // A search that's cut short says by how much it may have missed.
   (hasty, hasty_doubt) = planned(licenses, needs, previous, effort: 1)
   expect uncovered(hasty) - hasty_doubt <= least <= uncovered(hasty)
+}
+
+fn any_lawful_assignment(seed: u64, licenses: [License], needs: [Need]) -> Assignment {
+  var dice = random.new(seed), chosen: Assignment = needs.map(wanted => wanted.pin)
+  for _ in 0..4 * needs.size {
+    at = dice.below(needs.size)
+    was = replace(edit chosen[at], dice.below(licenses.size))
+    if not is_lawful(licenses, needs, chosen) { chosen[at] = was }
+  }
+
+  chosen
+}
+
+fn seats_in_use(licenses: [License], needs: [Need], chosen: [Size?]) -> Int {
+  var seats = Set<(Size, Int?)>()
+  for at, choice in chosen {
+    index = choice else continue
+    seats.add((index, if licenses[index].basis == :per_person { needs[at].user } else { at }))
+  }
+
+  seats.size
+}
+
+// Every other plan that leaves some of the people and shared computers as they were.
+fn with_fewer_moves(needs: [Need], previous: [Size?], plan: Assignment) -> List<Assignment> {
+  var moved = Map<Int, List<Size>>(), plans: List<Assignment> = [plan]
+  for at, wanted in needs {
+    if plan[at] != previous[at] { moved.get_or_insert(wanted.user else (-1 - at), []).push(at) }
+  }
+
+  for _, own in moved {
+    var more = copy plans
+    for edit other in more {
+      for at in own { other[at] = previous[at] }
+    }
+
+    plans.append(more)
+  }
+
+  plans[1..]
+}
+
+test "coverage is only taken away to cover more, and only moved for that or to free a seat" (
+  seed: u64,
+) {
+  set_time_limit(120s)
+  Problem { licenses, needs } = tangled_office(seed)
+  previous = any_lawful_assignment(seed +% 1, licenses, needs)
+  (plan, doubt) = planned(licenses, needs, previous)
+  expect (uncovered(plan), doubt) == (least_shortfall(Problem { licenses, needs }), 0)
+  expect planned(licenses, needs, previous: plan).0 == plan
+  for calmer in with_fewer_moves(needs, previous, plan) {
+    if not is_lawful(licenses, needs, calmer) or uncovered(calmer) > uncovered(plan) { continue }
+    expect calmer.map(choice => choice is none) == plan.map(choice => choice is none)
+    expect seats_in_use(licenses, needs, calmer) > seats_in_use(licenses, needs, plan)
+  }
 }
 
 test "with 20 people and some pins, the shortfall is the least of any assignment" (seed: u64) {
