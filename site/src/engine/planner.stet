@@ -2,6 +2,7 @@
 // Nothing here is proved, since settle.stet has the last word.
 import ./bundles { Bundle }
 import ./matching
+import ./moves { take_back_needless }
 import ./prices { Market }
 import ./terms { Assignment, License, Problem }
 
@@ -15,23 +16,13 @@ pub fn replan(
   edit wishes: Assignment,
   effort: Int = bundles.usual_effort,
 ) -> Outcome {
+  earlier = copy wishes
   open = follow_pins(problem, program, edit wishes)
   rest = without_pins(problem, program, open)
-  previous = open.map(at => wishes[at])
-
   choice = bundles.choose(rest, effort)
-  var plan = arrange(rest, bundles_in(rest, previous), previous)
-  var searched = arrange(rest, choice.bundles, previous)
-  if is_worth_moving(rest, plan, searched) { plan = searched }
-
-  // Starting from this plan may free a seat too, which shouldn't wait for some later edit.
-  loop {
-    searched = arrange(rest, choice.bundles, plan)
-    if not is_worth_moving(rest, plan, searched) { break }
-    plan = searched
-  }
-
+  plan = revise(rest, choice.bundles, open.map(at => wishes[at]))
   for index, at in open { wishes[at] = plan[index] }
+  stay_in_held_seats(problem, earlier, edit wishes)
   if choice.is_exhaustive {
     :tried_all(choice.floor)
   } else {
@@ -49,6 +40,23 @@ pub fn prices_for(problem: Problem, program: Int, shortfall: Int) -> List<Size> 
   }
 
   prices
+}
+
+// Goes from the previous plan toward the chosen bundles, by just the moves that are worth making.
+fn revise(problem: Problem, chosen: [Bundle], previous: [Size?]) -> Assignment {
+  var plan = arrange(problem, bundles_in(problem, previous), previous)
+  var next = arrange(problem, chosen, previous)
+  if is_worth_moving(problem, plan, next) { plan = next }
+
+  // Starting from this plan may free a seat too, which shouldn't wait for some later edit. Each
+  // round covers more, gives someone's coverage back or frees a seat, so this ends.
+  loop {
+    plan = take_back_needless(problem, previous, plan)
+    next = arrange(problem, bundles_in(problem, plan), plan)
+    if not is_worth_moving(problem, plan, next) { next = arrange(problem, chosen, plan) }
+    if not is_worth_moving(problem, plan, next) { return plan }
+    plan = next
+  }
 }
 
 // A move has to cover more, or else free a seat while the same needs stay covered.
@@ -79,6 +87,16 @@ fn follow_pins(problem: Problem, program: Int, edit wishes: Assignment) -> List<
   }
 
   open
+}
+
+// A need has no reason to move between two seats that its user holds.
+fn stay_in_held_seats(problem: Problem, earlier: [Size?], edit wishes: Assignment) {
+  held = seats_by_user(problem, wishes)
+  for at, need in problem.needs {
+    (some(license), some(user), none) = (earlier[at], need.user, need.pin) else continue
+    is_held = held.get(user) is some(seats) and seats.has(license)
+    if is_held and problem.licenses[license].can_cover(need) { wishes[at] = license }
+  }
 }
 
 fn without_pins(problem: Problem, program: Int, open: [Size]) -> Problem {

@@ -71,6 +71,11 @@ test "a pinned per-person seat covers its holder's other computers" {
     == [1, 1]
 }
 
+test "nothing moves between two seats that pins give to one person" {
+  needs = [need(user: 1, pin: 0), need(user: 1, pin: 1), need(user: 1), need(user: 1)]
+  expect planned([people(1), people(1)], needs, previous: [0, 1, 0, 1]).0 == [0, 1, 0, 1]
+}
+
 test "a seat that can be freed is freed at once, and not at some later edit" {
   licenses = [machines(1, 1), people(1, 1, covers_older: true), machines(2, 1, covers_older: true)]
   needs = [need(0, 1), need(1, 1), need(1, 1), need(0, 2), need(0, 0), need(0, 2), need(0, 0)]
