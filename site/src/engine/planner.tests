@@ -285,3 +285,11 @@ test "nearly all crowded offices of 200 people are solved beyond doubt" {
   expect is_lawful(licenses, needs, plan) and 0 <= doubt <= known_doubt
   expect planned(licenses, needs, previous: plan).0 == plan
 }
+
+test "seats that were bought one at a time raise no needless doubt" {
+  set_time_limit(120s)
+  Problem { licenses, needs } = crowded_office(48, 100)
+  singles = licenses.flat_map(bought => List.filled(bought.seats, License { ..bought, seats: 1 }))
+  (plan, doubt) = planned(singles, needs)
+  expect (uncovered(plan), doubt) == (32, 0)
+}
