@@ -293,3 +293,22 @@ test "seats that were bought one at a time raise no needless doubt" {
   (plan, doubt) = planned(singles, needs)
   expect (uncovered(plan), doubt) == (32, 0)
 }
+
+test "how the seats are divided into purchases changes neither the shortfall nor the doubt" {
+  set_time_limit(5m)
+  seed = u64(each(0..30))
+  Problem { licenses, needs } = crowded_office(seed, 60)
+  var dice = random.new(seed), divided = List<License>()
+  for bought in licenses {
+    var left = bought.seats
+    while left > 0 {
+      seats = min(left, 1 + dice.below(3))
+      divided.push(License { ..bought, seats })
+      left -= seats
+    }
+  }
+
+  (whole, whole_doubt) = planned(licenses, needs)
+  (plan, doubt) = planned(divided, needs)
+  expect (uncovered(plan), doubt) == (uncovered(whole), whole_doubt)
+}
