@@ -16,14 +16,25 @@ pub data Market { prices: List<Size>, floor: Int }
 
 // Stops early if the floor reaches `best_known`. The problem has only one program, and no pins.
 pub fn Market.of(problem: Problem, best_known: Int) -> Market {
-  stocked =
-    List.filled_by(problem.licenses.size, at => at).filter(at => problem.licenses[at].seats > 0)
-  found = haggle(stocked.map(at => problem.licenses[at]), buyers_of(problem.needs), best_known)
+  // Licenses with the same terms share a price, or demand would only jump from one to another.
+  var pools = Map<License, License>()
+  for license in problem.licenses {
+    if license.seats == 0 { continue }
+    pools.get_or_insert(terms_of(license), terms_of(license)).seats += license.seats
+  }
 
+  found = haggle(pools.values(), buyers_of(problem.needs), best_known)
   var prices = List.filled(problem.licenses.size, prohibitive_price(problem))
-  for index, at in stocked { prices[at] = found.prices[index] }
+  for at, license in problem.licenses {
+    if license.seats > 0 and pools.position(terms_of(license)) is some(pool) {
+      prices[at] = found.prices[pool]
+    }
+  }
+
   Market { ..found, prices }
 }
+
+fn terms_of(license: License) -> License { License { ..license, seats: 0 } }
 
 // Nobody would pay this much for a seat, so it's the price of those that can't be had.
 pub fn prohibitive_price(problem: Problem) -> Size { fine * problem.needs.size }
