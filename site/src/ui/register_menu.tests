@@ -59,3 +59,25 @@ test "the page says when it can't read what was saved" {
   tab.store(:unsent, "register", "[]")
   expect tab.has_text(css("main"), "The saved register couldn't be read")
 }
+
+// All of the manager's work is there, but for its last character.
+fn cut_short() -> Text {
+  whole = json.encode(Register(office.small_office()))
+  whole.first_bytes(whole.size - 1)
+}
+
+test "a register that can't be read is what a backup holds, and is only replaced after asking" {
+  tab = open_tab("/")
+  tab.store(:unsent, "register", cut_short())
+  tab.click("Data")
+  tab.click("Download a backup")
+  expect tab.downloads()[0].text() == cut_short()
+  for (answer, is_kept) in [("Cancel", true), ("Replace", false)] {
+    tab.click("Data")
+    tab.click("Start an empty register")
+    tab.click(answer)
+    expect (tab.stored(:unsent, "register") == cut_short()) == is_kept
+  }
+
+  expect tab.texts(css("h1")) == ["Nothing is installed yet"] and tab.is_disabled("Undo")
+}
