@@ -81,3 +81,16 @@ test "a register that can't be read is what a backup holds, and is only replaced
 
   expect tab.texts(css("h1")) == ["Nothing is installed yet"] and tab.is_disabled("Undo")
 }
+
+test "whatever is done, a register that can't be read stays until the manager has been asked" {
+  set_time_limit(5m)
+  tab = open_tab(each("/", "/installations?open=34", "/purchases?open=38"))
+  tab.store(:unsent, "register", cut_short())
+  for _ in 0..40 {
+    was_asked = tab.is_visible("Replace this register?")
+    tab.run_random_steps(1)
+    is_kept = tab.stored(:unsent, "register") == cut_short()
+    expect is_kept or was_asked
+    if not is_kept { break }
+  }
+}
