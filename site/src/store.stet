@@ -1,4 +1,5 @@
 // The register that this browser keeps. Every change goes through here, and can be undone.
+import json
 import locale
 import storage
 import extra/undo { History }
@@ -11,9 +12,11 @@ import ./register/refusals { Refusal }
 import ./register/register { Register, read_register }
 import ./register/sample { sample_register }
 
+const storage_key = "register"
+
 // An undo after another tab's change would erase that change.
 live saved = storage.slot(
-  "register",
+  storage_key,
   sample_register(),
   from_text: read_register,
   area: :unsent,
@@ -33,6 +36,7 @@ pub live can_redo = @history.can_redo()
 
 // Makes a change, and says that it's `done` and what it did to coverage.
 pub fn try_change(change: Change, done: Str) fails Refusal {
+  if @is_unreadable { panic("no screen is drawn while the register can't be read") }
   before = @saved.change(it => {
     after = it.after(change)
     replace(edit it, after)
@@ -58,7 +62,8 @@ pub fn make(change: Change, done: Str) {
 }
 
 pub fn replace_all(replacement: Register, done: Str) {
-  @history.record(@current)
+  // Undo would otherwise bring back the sample, which stands in for what can't be read.
+  if not @is_unreadable { @history.record(@current) }
   @saved.set(replacement)
   toasts.show(done, kind: :success)
 }
@@ -75,6 +80,12 @@ pub fn redo_change() {
   if not @history.redo(edit restored) { return }
   @saved.set(restored)
   toasts.show("Redone.", duration: 2s)
+}
+
+// A register that can't be read is given just as it was saved, since someone may be able to mend it.
+pub fn backup() -> Text {
+  if @is_unreadable and Storage.get(:unsent, storage_key) is some(text) { return text }
+  json.encode(@current)
 }
 
 // The coverage that a change would lead to.

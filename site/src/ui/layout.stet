@@ -5,7 +5,7 @@ import widgets/dialog
 import widgets/shortcuts { Command }
 import widgets/toasts
 import widgets/tooltips
-import ./register_menu { RegisterMenu }
+import ./register_menu { RegisterMenu, UnreadableRegister }
 import ../register/records { uncovered_view }
 import ../store
 
@@ -41,7 +41,7 @@ pub view Layout(children: view()) {
       </nav>
       <Tools/>
     </header>
-    children()
+    if store.is_unreadable { <UnreadableRegister/> } else { children() }
     <dialog.ConfirmDialog/>
     <toasts.ToastList/>
     <tooltips.Tooltips/>
@@ -67,7 +67,7 @@ view UncoveredLink() {
     aria-current={if @shows_uncovered { "page" }}
   >
     <Icon name={icons.shield_alert}/>"Uncovered"
-    if @short > 0 { <span class="badge danger end">"{@short}"</span> }
+    if @short > 0 and not store.is_unreadable { <span class="badge danger end">"{@short}"</span> }
   </a>
 }
 

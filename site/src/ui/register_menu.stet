@@ -1,7 +1,6 @@
 // What can be done with the register as a whole.
 import browser
 import icons { Icon }
-import json
 import router
 import uploads
 import widgets/dialog
@@ -18,11 +17,7 @@ pub view RegisterMenu() {
     view label() {
       <Icon name={icons.database}/><span class="wide-only">"Data"</span>
     }
-    <MenuItem
-      on.click={Files.download(File([json.encode(store.current)], "license-register.json"))}
-    >
-      "Download a backup"
-    </MenuItem>
+    <MenuItem on.click={download_backup()}>"Download a backup"</MenuItem>
     <MenuItem on.click={@is_restoring = true}>"Restore a backup…"</MenuItem>
     <MenuItem on.click={offer(sample_register(), "The sample office is loaded.")}>
       "Load the sample office"
@@ -32,15 +27,17 @@ pub view RegisterMenu() {
   if @is_restoring { <RestoreDialog on.close={@is_restoring = false}/> }
 }
 
+fn download_backup() {
+  Files.download(File([store.backup()], "license-register.json"))
+}
+
 fn start_empty() { offer(Register(Records {}), "The register is empty.") }
 
 // Replaces the register, and asks first if that holds any of the manager's own work.
 action offer(replacement: Register, done: Text) {
   skip if running
 
-  if store.records != Records {} and store.records != sample_register().records {
-    detail =
-      "Everything in it now is removed. You can undo that until you close or reload this tab."
+  if what_would_be_lost() is some(detail) {
     if not await dialog.confirm(
       "Replace this register?",
       detail,
@@ -52,6 +49,16 @@ action offer(replacement: Register, done: Text) {
   }
 
   store.replace_all(replacement, done)
+}
+
+fn what_would_be_lost() -> Text? {
+  if store.is_unreadable {
+    "The register that couldn't be read is removed, and you can't undo that."
+  } else if store.records != Records {} and store.records != sample_register().records {
+    "Everything in it now is removed. You can undo that until you close or reload this tab."
+  } else {
+    none
+  }
 }
 
 view RestoreDialog(on.close) {
@@ -88,13 +95,22 @@ view RestoreDialog(on.close) {
   </dialog.Dialog>
 }
 
+// This takes the place of every screen, so that no edit can overwrite what was saved.
+pub view UnreadableRegister() {
+  <title>"License Register"</title>
+  <main class="flow">
+    <h1>"The saved register couldn't be read"</h1>
+    <p role="alert">
+      "It may be damaged, or from another version of this page. Download it, in case it can be mended. "
+      "Then you can restore a backup or start again, from the Data menu."
+    </p>
+    <button class="primary" on.click={download_backup()}>"Download it as it is"</button>
+  </main>
+}
+
 // Says so if what's on the screen isn't the manager's own register.
 pub view RegisterNotice() {
-  if store.is_unreadable {
-    <p class="alert danger" role="alert">
-      "The saved register couldn't be read, so this is the sample. You can restore a backup from the Data menu."
-    </p>
-  } else if store.records.is_sample {
+  if store.records.is_sample {
     <p class="sample">
       "This is a sample office, so try anything. "
       <button

@@ -1,3 +1,4 @@
+import json
 import test_tabs { BrowserTab, css, open_tab }
 import ../register/office { flex, on_lobby }
 import ./steps { open_small_office }
@@ -58,6 +59,7 @@ test "the page says when it can't read what was saved" {
   tab = open_tab("/")
   tab.store(:unsent, "register", "[]")
   expect tab.has_text(css("main"), "The saved register couldn't be read")
+  expect tab.count(css(".badge")) == 0
 }
 
 // All of the manager's work is there, but for its last character.
