@@ -44,11 +44,8 @@ pub fn try_change(change: Change, done: Str) fails Refusal {
 
   impact = Impact(before.coverage(), @coverage)
   if before != @current { @history.record(before) }
-
-  // The slot has its own notice for this, which a toast would contradict.
-  if @saved.has_failed { return }
   is_worse = impact.short_after > impact.short_before
-  toasts.show(
+  announce(
     "{done} {impact.news().join(" ")}".trim(),
     kind: if is_worse { :warning } else { :success },
   )
@@ -56,10 +53,15 @@ pub fn try_change(change: Change, done: Str) fails Refusal {
 
 // The same, for a button that has no form in which to show a refusal.
 pub fn make(change: Change, done: Str) {
-  try_change(change, done) catch refusal {
-    toasts.show(refusal.message(), kind: :error, duration: 10s)
-  }
+  try_change(change, done) catch refusal { refuse(refusal.message()) }
 }
+
+// The slot has its own notice for a save that failed, which a toast would contradict.
+pub fn announce(done: Str, kind: toasts.Kind, duration: Duration = 5s) {
+  if not @saved.has_failed { toasts.show(done, kind: kind, duration: duration) }
+}
+
+pub fn refuse(reason: Str) { toasts.show(reason, kind: :error, duration: 10s) }
 
 pub fn replace_all(replacement: Register, done: Str) {
   // Undo would otherwise bring back the sample, which stands in for what can't be read.
