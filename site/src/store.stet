@@ -57,7 +57,7 @@ pub fn make(change: Change, done: Str) {
 }
 
 // The slot has its own notice for a save that failed, which a toast would contradict.
-pub fn announce(done: Str, kind: toasts.Kind, duration: Duration = 5s) {
+pub fn announce(done: Str, kind: toasts.Kind = :info, duration: Duration = 5s) {
   if not @saved.has_failed { toasts.show(done, kind: kind, duration: duration) }
 }
 
@@ -67,21 +67,21 @@ pub fn replace_all(replacement: Register, done: Str) {
   // Undo would otherwise bring back the sample, which stands in for what can't be read.
   if not @is_unreadable { @history.record(@current) }
   @saved.set(replacement)
-  toasts.show(done, kind: :success)
+  announce(done, kind: :success)
 }
 
 pub fn undo_change() {
   var restored = copy @current
   if not @history.undo(edit restored) { return }
   @saved.set(restored)
-  toasts.show("Undone.", duration: 2s)
+  announce("Undone.", duration: 2s)
 }
 
 pub fn redo_change() {
   var restored = copy @current
   if not @history.redo(edit restored) { return }
   @saved.set(restored)
-  toasts.show("Redone.", duration: 2s)
+  announce("Redone.", duration: 2s)
 }
 
 // A register that can't be read is given just as it was saved, since someone may be able to mend it.
