@@ -59,6 +59,20 @@ test "removing a program asks first, and says what goes with it" {
   expect tab.texts(css("h1")) == ["Nothing is installed yet"]
 }
 
+test "a program isn't removed if another tab has added to it since the question" {
+  first = open_small_office("/")
+  first.click("Program options")
+  first.click("Remove program")
+  second = open_tab("/purchases")
+  second.click("Add purchase")
+  second.type("Name", "Extra")
+  second.type("Program", "Draw 2024")
+  second.click("Save")
+  first.click("Remove")
+  expect steps.rows(second).size == 4
+  expect last_toast(first) == "Another tab has changed the register, so nothing was removed."
+}
+
 test "a gap suggests a seat for each uncovered installation" {
   tab = open_tab("/")
   tab.click(css(".program strong", text: "Folio PDF"))
