@@ -55,6 +55,25 @@ test "another tab can empty the register under any open pane or form" {
   expect tab.count(css("aside, .program, .row-link")) == 0 and tab.count(css("h1")) == 1
 }
 
+test "no dialog changes a record that another tab has put in place of the one that it shows" {
+  (address, buttons, name) = each(
+    ("/", "Program options,Remove program", "Draw"),
+    ("/", "Program options,Edit name and editions", "Draw"),
+    ("/purchases?open=9", "Edit", "Flex"),
+    ("/people?open=3", "Edit", "Bo"),
+    ("/people?open=3", "Remove…", "Bo"),
+    ("/computers?open=7", "Edit", "Lobby"),
+  )
+  tab = open_small_office(address)
+  for button in buttons.split(',') { tab.click(button) }
+  other = json.encode(Register(office.small_office())).replace("\"{name}\"", `"Another"`)
+  tab.store(:unsent, "register", other)
+  is_shown = tab.has_text(css("dialog"), "Another")
+  accept = css("dialog button:is(.primary, .danger, [data-destructive])")
+  if tab.is_enabled(accept) { tab.click(accept) }
+  expect (tab.stored(:unsent, "register") != other) == is_shown
+}
+
 test "a change that the browser couldn't keep isn't called saved" {
   tab = open_small_office("/people")
   tab.set_storage_full(true)
