@@ -44,12 +44,16 @@ pub view ProgramCard(id: ProgramId) {
 action remove_program(id: ProgramId) {
   skip if running
 
+  asked_about = copy store.records
   question = "Remove {store.records.programs[id].name}?"
   purchases = store.records.purchases_of(id).size.with_noun("purchase", "purchases")
   installed = installations(store.records.installed(it => it.software.program == id).size)
   detail = "Its {purchases} and {installed} go with it."
-  if await dialog.confirm(question, detail, accept: "Remove", is_destructive: true) {
+  if not await dialog.confirm(question, detail, accept: "Remove", is_destructive: true) { return }
+  if store.records == asked_about {
     store.make(:remove_program(id), "Program removed.")
+  } else {
+    store.refuse("Another tab has changed the register, so nothing was removed.")
   }
 }
 
