@@ -1,5 +1,7 @@
 import test_tabs { css, role }
-import ../register/office { flex, on_lobby }
+import ../register/inventory { read_inventory }
+import ../register/office { flex, lobby, on_lobby }
+import ../register/records { Computer }
 import ./steps { open_small_office }
 
 with test_tabs
@@ -43,4 +45,12 @@ test "the export has just the rows of the view" {
   tab.click("Export CSV")
   expect tab.downloads()[0].text()
     == "\u{feff}Computer,User,Program,Edition,Covered by,Status\r\nLobby,,Draw,2020,Flex,pinned\r\n"
+}
+
+test "the export keeps a spreadsheet from changing a name that looks like a number" {
+  tab = open_small_office("/installations", [:save_computer(lobby, Computer { name: "004217" })])
+  tab.click("Export CSV")
+  exported = tab.downloads()[0].text()
+  expect exported.contains("'004217")
+  expect read_inventory(exported).any(line => line.computer == "004217")
 }
