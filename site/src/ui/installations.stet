@@ -148,8 +148,9 @@ view InstallationTable(table: data_table.table<InstallationRow>, open: Int?) {
 }
 
 fn download(listed: [InstallationRow]) {
-  var sheet = csv.Writer.for_people(',')
-  sheet.write_row(["Computer", "User", "Program", "Edition", "Covered by", "Status"])
+  headings: List<Text> = ["Computer", "User", "Program", "Edition", "Covered by", "Status"]
+  var sheet = csv.Writer.for_people(',', List.filled(headings.size, csv.ColumnFormat.words))
+  sheet.write_row(headings)
   for row in listed {
     software = store.records.installations[InstallationId(row.id)].software
     program = store.records.programs[software.program].name
