@@ -101,6 +101,14 @@ test "a backup from the page's first version is read, and written back as it was
   expect covering(register) == [named, named, none, flex] and json.encode(register) == backup
 }
 
+test "a backup is refused if two editions share an id, or if no id is left to hand out" {
+  (from, to) = each(
+    (`"name":"2024"}`, `"name":"2024"},{"id":2,"name":"2026"}`),
+    (`"last_id":14`, `"last_id":9223372036854775807`),
+  )
+  expect read_register(json.encode(office_after([])).replace(from, to)) is none
+}
+
 test "what filled the gaps in saved assignments is kept, so that a later edit starts from it" {
   whole = json.encode(office_after([]))
   partial = whole.replace("[11,8],[12,8],", "")
