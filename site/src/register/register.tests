@@ -1,9 +1,13 @@
 import ./changes { Departure, Fate }
+import ./flow { Flow }
+import ./inventory { Line }
 import ./office {
   ann, ann_desk, ann_laptop, bo, bo_desk, draw, draw_2020, draw_2024, flex, lobby, named, old_box,
   on_ann_desk, on_ann_laptop, on_bo_desk, on_lobby,
 }
-import ./records { Computer, InstallationId, Person, Program, Purchase, PurchaseId }
+import ./records {
+  Computer, Edition, EditionId, InstallationId, Person, Program, Purchase, PurchaseId,
+}
 
 fn office_after(changes: [Change]) -> Register {
   var register = Register(office.small_office())
@@ -107,6 +111,31 @@ test "a backup is refused if two editions share an id, or if no id is left to ha
     (`"last_id":14`, `"last_id":9223372036854775807`),
   )
   expect read_register(json.encode(office_after([])).replace(from, to)) is none
+}
+
+// Each way of putting `number` in the place of one run of digits.
+fn with_one_number_changed(text: Str, number: Int) -> List<Text> {
+  var changed = List<Text>(), start = 0
+  for at, byte in text.bytes {
+    if byte.is_digit() { continue }
+    if start < at { changed.push("{text[..start]}{number}{text[at..]}") }
+    start = at + 1
+  }
+
+  changed
+}
+
+test "with any one number changed, a backup is refused, or else adds up and can be added to" {
+  var records = copy office_after([:pin(on_lobby, flex)]).records
+  records.programs[draw].editions.push(Edition { id: EditionId(3), name: "2026" })
+  number = each([Int.min_value(), -1, 0, 1, 2, 3, 4, 8, 9, 11, 14, 15, Int.max_value()])
+  line = Line { computer: "New", user: "Cy", program: "Draw", edition: "Next" }
+  for backup in with_one_number_changed(json.encode(Register(records)), number) {
+    restored = read_register(backup) else continue
+    flow = Flow(restored.after(:add_inventory([line])).coverage(), draw)
+    expect flow.targets.sum(edition => edition.installations.size) == 5
+    expect flow.sources.sum(source => source.installations.size) == 5
+  }
 }
 
 test "what filled the gaps in saved assignments is kept, so that a later edit starts from it" {
