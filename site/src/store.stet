@@ -84,7 +84,8 @@ pub fn redo_change() {
   announce("Redone.", duration: 2s)
 }
 
-// A register that can't be read is given just as it was saved, since someone may be able to mend it.
+// A register that can't be read is given just as it was saved, since someone may be able to mend
+// it.
 pub fn backup() -> Text {
   if @is_unreadable and Storage.get(:unsent, storage_key) is some(text) { return text }
   json.encode(@current)

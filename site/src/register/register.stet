@@ -41,6 +41,22 @@ pub fn read_register(text: Str) -> Register? {
   register
 }
 
+// A backup may have been edited by hand, so it's also refused for ids that the page never gives.
+pub fn read_backup(text: Str) -> Register? {
+  register = try read_register(text)
+  if has_usable_ids(register.records) { register } else { none }
+}
+
+// Counting never gets this far from 1, nor from here to an overflow.
+const largest_id = Int.max_value() / 2
+
+fn has_usable_ids(records: Records) -> Bool {
+  records.last_id <= largest_id and records.programs.all((_, program) => {
+    ids = program.editions.map(edition => Int(edition.id))
+    Set.of(ids).size == ids.size and ids.all(id => id <= largest_id)
+  })
+}
+
 fn Register.plan_where_in_doubt(edit self) {
   claim identical(@records, old @records)
 

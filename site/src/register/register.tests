@@ -110,7 +110,7 @@ test "a backup is refused if two editions share an id, or if no id is left to ha
     (`"name":"2024"}`, `"name":"2024"},{"id":2,"name":"2026"}`),
     (`"last_id":14`, `"last_id":9223372036854775807`),
   )
-  expect read_register(json.encode(office_after([])).replace(from, to)) is none
+  expect read_backup(json.encode(office_after([])).replace(from, to)) is none
 }
 
 // Each way of putting `number` in the place of one run of digits.
@@ -131,7 +131,7 @@ test "with any one number changed, a backup is refused, or else adds up and can 
   number = each([Int.min_value(), -1, 0, 1, 2, 3, 4, 8, 9, 11, 14, 15, Int.max_value()])
   line = Line { computer: "New", user: "Cy", program: "Draw", edition: "Next" }
   for backup in with_one_number_changed(json.encode(Register(records)), number) {
-    restored = read_register(backup) else continue
+    restored = read_backup(backup) else continue
     flow = Flow(restored.after(:add_inventory([line])).coverage(), draw)
     expect flow.targets.sum(edition => edition.installations.size) == 5
     expect flow.sources.sum(source => source.installations.size) == 5

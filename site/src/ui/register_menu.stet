@@ -6,7 +6,7 @@ import uploads
 import widgets/dialog
 import widgets/menus { Menu, MenuItem }
 import ../register/records { Records }
-import ../register/register { Register, read_register }
+import ../register/register { Register, read_backup }
 import ../register/sample { sample_register }
 import ../store
 
@@ -68,7 +68,7 @@ view RestoreDialog(on.close) {
     restart if running
 
     text = await Files.read_text(files.first() else return)
-    if read_register(text else "") is some(backup) {
+    if read_backup(text else "") is some(backup) {
       offer(backup, "The backup is restored.")
       await on.close()
     } else {

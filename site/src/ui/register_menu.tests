@@ -38,7 +38,14 @@ test "a backup whose assignments are poor is planned again" {
 test "a backup that's damaged, or whose pins overbook a purchase, is refused" {
   backup = backup_of_pinned_office()
   tab = open_tab("/", browser: "laptop")
-  restore(tab, each("not JSON", backup.replace(`"pins":[[14,9]]`, `"pins":[[14,9],[13,9]]`)))
+  restore(
+    tab,
+    each(
+      "not JSON",
+      backup.replace(`"pins":[[14,9]]`, `"pins":[[14,9],[13,9]]`),
+      backup.replace(`"2024"}`, `"2024"},{"id":2,"name":"2026"}`),
+    ),
+  )
   expect tab.is_visible("That isn't a backup of a register, or it's damaged.")
 }
 
