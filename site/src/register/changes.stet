@@ -97,12 +97,42 @@ pub spec fn Change.spares_purchases(self, before: Records, after: Records) -> Bo
   }
 }
 
+// No computer is lost or altered, unless the change names it or its user departs.
+pub spec fn Change.spares_computers(self, before: Records, after: Records) -> Bool {
+  every id, was in before.computers {
+    match self {
+      :save_computer(some(named), computer) if named == id => after.computers.get(id) == computer
+      :remove_computer(named) if named == id => not after.computers.has(id)
+      :depart(departure) if was.user == departure.person => after.computers.get(id) == Computer {
+        ..was,
+        user: if departure.fates.get(id) is some(:handed_to(heir)) { heir } else { none },
+      }
+      else => after.computers.get(id) == was
+    }
+  }
+}
+
+// Seats that nobody bought would hide a shortfall.
+pub spec fn Change.invents_no_purchase(self, before: Records, after: Records) -> Bool {
+  every id, purchase in after.purchases {
+    before.purchases.has(id)
+      or (self is :save_purchase(none, entered)
+        and purchase == entered
+        and Int(id) == after.last_id)
+  }
+}
+
 // The result may be one that a register refuses.
 pub fn Change.apply(self, edit records: Records) fails Refusal {
   proved require records.has_fresh_ids() and pins_are_linked(records)
   claim if succeeds { @spares_installations(old records, records) }
   claim if succeeds { @spares_pins(old records, records) }
   claim if succeeds { @spares_purchases(old records, records) }
+  claim if succeeds and (old records).has_fresh_computer_ids() {
+    @spares_computers(old records, records)
+  }
+
+  claim if succeeds { @invents_no_purchase(old records, records) }
 
   if @edits_missing_record(records) { fail Refusal.gone }
   match self {
@@ -175,6 +205,7 @@ fn Departure.fate(self, computer: ComputerId) -> Fate { @fates.get(computer) els
 fn Departure.apply(self, edit records: Records) {
   claim Change.depart(self).spares_installations(old records, records)
   claim Change.depart(self).spares_pins(old records, records)
+  claim Change.depart(self).spares_computers(old records, records)
 
   wiped = records.computers_of(@person).filter(id => @fate(id) == :wiped)
   removed = records.installed(it => wiped.has(it.computer))
@@ -186,7 +217,17 @@ fn Departure.apply(self, edit records: Records) {
   uninstall(edit records, removed)
   records.pins.retain((id, _) => not @released.has(id))
   records.people.swap_remove(@person)
-  for id in records.computers_of(@person) {
+  theirs = records.computers_of(@person)
+  for at, id in theirs {
+    invariant every other, was in (old records).computers {
+      records.computers.get(other)
+        == if theirs[..at].has(other) {
+          Computer { ..was, user: if @fate(other) is :handed_to(heir) { heir } else { none } }
+        } else {
+          was
+        }
+    }
+
     records.computers[id].user = if @fate(id) is :handed_to(heir) { heir } else { none }
   }
 }

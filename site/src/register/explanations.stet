@@ -26,6 +26,11 @@ pub spec fn is_true_of(coverage: Coverage, id: InstallationId, offer: Offer) -> 
 // Each purchase of the installation's program, with those that could cover it first.
 pub fn offers_for(coverage: Coverage, id: InstallationId) -> List<Offer> {
   claim every offer in result { is_true_of(coverage, id, offer) }
+  claim every purchase, _ in coverage.records.purchases {
+    if may_cover(coverage.records, purchase, id) {
+      any offer in result { offer.purchase == purchase }
+    }
+  }
 
   purchases = coverage.records.purchases_of(coverage.records.installations[id].software.program)
   offers = purchases.map(purchase => Offer { purchase, fit: fit_of(coverage, purchase, id) })

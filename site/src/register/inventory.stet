@@ -58,6 +58,9 @@ fn cell(reader: csv.Reader, column: Str) -> Text {
 pub fn add_inventory(edit records: Records, lines: [Line]) {
   proved require records.has_fresh_ids()
   claim records.adds_to(old records)
+  claim every id, was in (old records).computers {
+    if Int(id) <= (old records).last_id { records.computers.get(id) == was }
+  }
 
   var names = Names {
     people: Map.of_pairs(records.people.map((id, it) => (name_key(it.name), id))),

@@ -72,6 +72,10 @@ pub spec fn Records.has_fresh_ids(self) -> Bool {
     and every id, _ in @purchases { Int(id) <= @last_id }
 }
 
+pub spec fn Records.has_fresh_computer_ids(self) -> Bool {
+  every id, _ in @computers { Int(id) <= @last_id }
+}
+
 // The earlier installations, purchases and pins are just as they were.
 pub spec fn Records.adds_to(self, earlier: Records) -> Bool {
   identical(@pins, earlier.pins)

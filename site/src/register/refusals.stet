@@ -42,6 +42,7 @@ pub spec fn pins_are_linked(records: Records) -> Bool {
 
 pub fn refusal(records: Records) -> Refusal? {
   claim if result is none { pins_can_be_kept(records) and records.has_fresh_ids() }
+  claim if result is none { records.has_fresh_computer_ids() }
 
   if could_reuse_an_id(records) { return :damaged }
   if bad_link(records) is some(found) { return found }

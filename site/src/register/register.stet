@@ -77,6 +77,11 @@ pub fn Register.after(self, change: Change) -> Register fails Refusal {
   claim if succeeds { change.spares_pins(@records, result.records) }
   claim if succeeds { change.spares_installations(@records, result.records) }
   claim if succeeds { change.spares_purchases(@records, result.records) }
+  claim if succeeds and @records.has_fresh_computer_ids() {
+    change.spares_computers(@records, result.records)
+  }
+
+  claim if succeeds { change.invents_no_purchase(@records, result.records) }
 
   var records = copy @records
   change.apply(edit records)
