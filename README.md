@@ -16,12 +16,15 @@ A first visit shows a sample office. **Start your own register** empties it and 
 - **Uncovered** is a saved view of what's left. You can save your own views, and export any as CSV.
 - **People** has **Remove…**, which previews the seats that a departure frees and who gets them.
 - **Undo** takes back up to 100 changes, until a reload or another tab's change. **Data** downloads and restores backups.
+- If the saved register can't be read, the page offers it for download in place of the screens, and keeps it until you agree to replace it.
 
 ## Questions that the spec leaves open
 
+- **Where does an imported edition belong?** A new one counts as its program's newest, since a name such as 365 or Pro doesn't give its age. The preview shows that order, and **Edit name and editions** changes it. Until then, a purchase of an imported "2016 or older" covers 2024, which may understate the shortfall.
+- **Is each user in an import a person?** Here each name is one person, so leave a shared computer's user blank. A name such as "Shared" or "Administrator" lets one per-person seat cover all of its computers, which may understate the shortfall.
 - **Does one per-machine seat cover two editions on the same computer?** Here it doesn't, since some licenses forbid that. Each installation takes a seat, which may overstate the shortfall.
 - **What does a per-person seat cover?** All of one person's computers, and never a shared one.
-- **What if an edit would break a pin?** It's refused, with the reason. A pin goes with its installation, so handing a computer to someone else takes a pinned per-person seat along, and uninstalling ends the pin.
+- **What if an edit would break a pin?** It's refused, with the reason. A pin goes with its installation, so handing a computer to someone else takes a pinned per-person seat along, away from the first person's other computers, and uninstalling ends the pin.
 - **Who goes without?** The page covers as many installations as it can, so a per-person seat may move to someone with more computers. Pin what has to stay. Assignments are otherwise left alone, unless moving them frees a seat.
 - **Do licenses expire?** Not here. Remove a subscription when it ends.
 
@@ -29,12 +32,12 @@ A first visit shows a sample office. **Start your own register** empties it and 
 
 These hold for every register, whatever assignments were saved with it. site/src/engine/rules.stet states the rules of coverage, which are a claim on the `Coverage` that every screen reads. site/src/register/changes.stet states those about edits.
 
-1. **No purchase covers more people or machines than were bought.** Nor does one cover another program, a newer edition, an older edition that it doesn't allow, or a shared computer if it's per person.
+1. **No purchase covers more people or machines than were bought.** Nor does one cover another program, a newer edition, an older edition that it doesn't allow, or a shared computer if it's per person. Newer and older go by the order in which the program lists its editions.
 2. **No reassignment of per-machine seats would cover more installations,** with the pins kept and per-person coverage left where it is.
 3. **No installation is uncovered beside a seat that could cover it,** whether that's a spare one of either kind, or one that its user already has.
 4. **Pins are never moved.** A pinned installation is covered by the purchase that it's pinned to. An edit can't make, move or drop a pin unless it names that pin or removes its installation.
-5. **An edit removes just what it was asked to.** An installation goes when it's uninstalled, when its program or computer is removed, or when its departing user's computer is wiped. A purchase goes when it or its program is removed. The other installations and purchases stay as they were, but for the one that's being edited.
-6. **The figures are those of the assignment.** The shortfall is the number of installations that no purchase covers. A purchase lists just what it covers. Its used seats are the number of those installations, or of their users if it's per person, and are never more than were bought. The rest are spare. An installation's pane is given the truth about each purchase that it lists: covering, spare, full or unsuited.
+5. **An edit removes just what it was asked to.** An installation goes when it's uninstalled, when its program or computer is removed, or when its departing user's computer is wiped. A purchase goes when it or its program is removed. A computer goes when it's removed, and a departing person's is handed on or shared as asked. The other installations, purchases and computers stay as they were, but for the one that's being edited, and no purchase is added but the one that's entered.
+6. **The figures are those of the assignment.** The shortfall is the number of installations that no purchase covers. A purchase lists just what it covers. Its used seats are the number of those installations, or of their users if it's per person, and are never more than were bought. The rest are spare. An installation's pane is given every purchase that could cover it, and the truth about each that it lists: covering, spare, full or unsuited.
 7. **"Might cover up to N more" is never too low.** When a program has that warning, no assignment that keeps rule 1 and the pins covers more than N more of its installations, in an office of any size. When it has none, no such assignment covers more at all, with one exception: the page also leaves the warning out if its search says that it tried every way, and that search is only tested.
 
 Where the proofs stop:
@@ -42,17 +45,19 @@ Where the proofs stop:
 - They're about calls that return. They don't show that the code always ends, or never panics.
 - They end at the values that the views are given, and say nothing of what's drawn.
 - Rules 4 and 5 are about edits that are accepted. Undo, Redo, the Data menu and **Start your own register** replace the whole register, pins included. The compiler checks that no other screen calls `store.replace_all`.
+- What rule 5 says of computers takes it that no computer's id can be handed out again, which is checked as it runs.
 
 ## What's checked as it runs
 
-Each edit, and each register that's read from storage or a backup, is refused if a pin doesn't fit, a record refers to a missing one, an id could be handed out again, a name is blank or repeated, or an installation is listed twice. The checks of pins, and of installations' and purchases' ids, are proved to miss nothing. The rest are tested.
+Each edit, and each register that's read from storage or a backup, is refused if a pin doesn't fit, a record refers to a missing one, an id could be handed out again, a name is blank or repeated, or an installation is listed twice. The checks of pins, and of installations', purchases' and computers' ids, are proved to miss nothing. The rest are tested, as is refusing a backup in which two editions share an id or an id is near overflowing.
 
 ## What's only tested
 
-- **Who gets the per-person seats.** A search chooses that. Its shortfall equals the least that an exact model finds, in generated offices of up to 20 people and after runs of edits to the sample. Its effort is limited, so it can fall short for a large program with overlapping purchases, and the page then warns as in rule 7. That happened in 6 of 200 deliberately hard offices of 200 people, with an N of at most 6.
-- That a search which says it tried every way has found the best, and that N isn't needlessly high.
-- That poor saved assignments are planned again when they're read, and that assignments stay where they are when there's no reason to move them.
-- That fair edits are accepted, that new records are added as entered, and what edits do to programs, people, computers and views.
+- **Who gets the per-person seats.** A search chooses that. Its shortfall equals the least that an exact model finds, in generated offices of up to 20 people and after runs of edits to the sample. Its effort is limited, so it can fall short for a large program with overlapping purchases, and the page then warns as in rule 7. That happened in 6 of 200 deliberately hard offices of 200 people, with an N of at most 6. The warning can be real: in one such office from a larger draw, a better assignment covers 6 more.
+- That a search which says it tried every way has found the best, and that N isn't needlessly high, however the seats are divided into purchases.
+- That saved assignments which might cover more are planned again when they're read.
+- That assignments stay where they are when there's no reason to move them. In generated offices of up to 6 people, nobody who was moved could have been left alone without covering fewer or using more seats, and nobody loses coverage just to free a seat. Some other plan might still move fewer.
+- That fair edits are accepted, that new records are added as entered, and what edits do to programs, people and views.
 - The totals for each program, the headline's sums of spare seats and of N, and the reasons that a pane gives.
 - All that the page draws, including the diagram, forecasts, the departure preview and saved views.
 - Saving, undo, two tabs at once, backups, import and export.
@@ -63,7 +68,7 @@ To check it all, run `stet prove --thorough` and `stet test --thorough --scripts
 
 | In site/src/ | |
 |-|-|
-| engine/ | Licenses and installations as numbers. planner.stet proposes an assignment, and the proved settle.stet decides. prices.stet proposes prices, from which the proved floor.stet works out a shortfall that can't be beaten. |
+| engine/ | Licenses and installations as numbers. planner.stet proposes an assignment, moves.stet takes back its needless moves, and the proved settle.stet decides. prices.stet proposes prices, from which the proved floor.stet works out a shortfall that can't be beaten. |
 | register/ | The records, the changes to them, and what's worked out from them. Like the engine, it has no vars or views. |
 | store.stet | Storage and undo. |
 | ui/, forms/ | The screens and the dialogs. |
