@@ -56,7 +56,7 @@ Each edit, and each register that's read from storage or a backup, is refused if
 - **Who gets the per-person seats.** A search chooses that. Its shortfall equals the least that an exact model finds, in generated offices of up to 20 people and after runs of edits to the sample. Its effort is limited, so it can fall short for a large program with overlapping purchases, and the page then warns as in rule 7. That happened in 6 of 200 deliberately hard offices of 200 people, with an N of at most 6. The warning can be real: in one such office from a larger draw, a better assignment covers 6 more.
 - That a search which says it tried every way has found the best, and that N isn't needlessly high, however the seats are divided into purchases.
 - That saved assignments which might cover more are planned again when they're read.
-- That assignments stay where they are when there's no reason to move them. In generated offices of up to 6 people, nobody who was moved could have been left alone without covering fewer or using more seats, and nobody loses coverage just to free a seat. Some other plan might still move fewer.
+- That assignments stay where they are when there's no reason to move them. In generated offices of up to 6 people, putting any of those who were moved back as they were would break rule 1, cover fewer or use more seats, and nobody loses coverage just to free a seat. Some other plan might still move fewer.
 - That fair edits are accepted, that new records are added as entered, and what edits do to programs, people and views.
 - The totals for each program, the headline's sums of spare seats and of N, and the reasons that a pane gives.
 - All that the page draws, including the diagram, forecasts, the departure preview and saved views.
