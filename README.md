@@ -18,14 +18,18 @@ A first visit shows a sample office. **Start your own register** empties it and 
 - **Undo** takes back up to 100 changes, until a reload or another tab's change. **Data** downloads and restores backups.
 - If the saved register can't be read, the page offers it for download in place of the screens, and keeps it until you agree to replace it.
 
+## Rules of coverage
+
+- **Two editions on one computer take two per-machine seats.**
+- **A per-person seat covers all of one person's computers, and never a shared one.**
+- **An edit that would break a pin is refused,** with the reason. A pinned per-person seat goes with a computer that's handed on, away from the first person's other computers. Uninstalling ends a pin.
+- **The page covers as many installations as it can,** so a per-person seat may move to someone with more computers. Pin what has to stay. Assignments are otherwise left alone, unless moving them frees a seat.
+- **There's no exact solver.** Where a better assignment may exist, the page warns that it "might cover up to N more".
+
 ## Questions that the spec leaves open
 
 - **Where does an imported edition belong?** A new one counts as its program's newest, since a name such as 365 or Pro doesn't give its age. The preview shows that order, and **Edit name and editions** changes it. Until then, a purchase of an imported "2016 or older" covers 2024, which may understate the shortfall.
 - **Is each user in an import a person?** Here each name is one person, so leave a shared computer's user blank. A name such as "Shared" or "Administrator" lets one per-person seat cover all of its computers, which may understate the shortfall.
-- **Does one per-machine seat cover two editions on the same computer?** Here it doesn't, since some licenses forbid that. Each installation takes a seat, which may overstate the shortfall.
-- **What does a per-person seat cover?** All of one person's computers, and never a shared one.
-- **What if an edit would break a pin?** It's refused, with the reason. A pin goes with its installation, so handing a computer to someone else takes a pinned per-person seat along, away from the first person's other computers, and uninstalling ends the pin.
-- **Who goes without?** The page covers as many installations as it can, so a per-person seat may move to someone with more computers. Pin what has to stay. Assignments are otherwise left alone, unless moving them frees a seat.
 - **Do licenses expire?** Not here. Remove a subscription when it ends.
 
 ## What's proved
