@@ -62,6 +62,15 @@ pub fn add_inventory(edit records: Records, lines: [Line]) {
     if Int(id) <= (old records).last_id { records.computers.get(id) == was }
   }
 
+  claim every id, was in (old records).programs {
+    records.programs.get(id) is some(now) and now.keeps_order_of(was)
+  }
+
+  claim every id, now in records.programs {
+    now.has_rising_years()
+      or ((old records).programs.get(id) is some(was) and not was.has_rising_years())
+  }
+
   var names = Names {
     people: Map.of_pairs(records.people.map((id, it) => (name_key(it.name), id))),
     computers: Map.of_pairs(records.computers.map((id, it) => (name_key(it.name), id))),

@@ -1,6 +1,7 @@
+import extra/text_order
 import ../engine/terms { Basis }
 import ./office { draw, named }
-import ./records { Purchase, Seats }
+import ./records { Edition, EditionId, Program, Purchase, Seats }
 import ./register { Register }
 
 fn small_office() -> Register { Register(office.small_office()) }
@@ -50,4 +51,60 @@ test "versions are placed group by group" {
   first = imported(small_office(), ["Lobby,,Write,9.2", "Lobby,,Write,10"])
   second = imported(first, ["Lobby,,Write,9.10", "Lobby,,Write,9"])
   expect editions_of(second, "Write") == ["9", "9.2", "9.10", "10"]
+}
+
+type Recent = Int where 2015 <= it <= 2025
+type Group = Int where 8 <= it <= 11
+type Groups = List<Group> where 1 <= it.size <= 3
+
+table Word    | text: Str {
+  plain       | "Pro"
+  with_year   | "2019 Pro"
+  signed      | "+201"
+  ends_in_dot | "9."
+  two_dots    | "9..2"
+}
+
+type DrawnEdition = year(Recent) | version(Groups) | word(Word)
+
+fn DrawnEdition.written(self) -> Text {
+  match self {
+    :year(year) => "{year}"
+    :version(groups) => groups.map(group => "{group}").join(".")
+    :word(word) => word.text
+  }
+}
+
+// The rule for placing editions, on values that were never text.
+fn place_by_model(edit listed: List<DrawnEdition>, edition: DrawnEdition) {
+  if listed.has(edition) { return }
+  greater = listed.find_where(other => match (other, edition) {
+    (:year(theirs), :year(ours)) => theirs > ours
+    (:version(theirs), :version(ours)) => theirs > ours
+    else => false
+  })
+
+  listed.insert(greater else listed.size, edition)
+}
+
+test "new editions go where the model puts them, however the listed ones are ordered" (
+  by_hand: List<DrawnEdition>,
+  added: List<DrawnEdition>,
+) {
+  var expected = Set.of(by_hand).keys(), register = small_office()
+  if not expected.is_empty() {
+    editions = List.filled_by(expected.size, at => Edition {
+      id: EditionId(at + 1),
+      name: expected[at].written(),
+    })
+
+    register = register.after(:save_program(none, Program { name: "Write", editions }))
+  }
+
+  register = imported(register, added.map(it => "Lobby,,Write,{it.written()}"))
+  for edition in added.sorted_by(it => text_order.sort_key(it.written())) {
+    place_by_model(edit expected, edition)
+  }
+
+  expect editions_of(register, "Write") == expected.map(it => it.written())
 }

@@ -84,6 +84,26 @@ pub spec fn Records.adds_to(self, earlier: Records) -> Bool {
     and every id, installation in earlier.installations { @installations.get(id) == installation }
 }
 
+// The editions that were listed earlier all still are, and in the same order.
+pub spec fn Program.keeps_order_of(self, earlier: Program) -> Bool {
+  @editions.filter(edition => earlier.editions.has(edition)) == earlier.editions
+}
+
+// If a year were listed after a greater one, its seats for "this or older" would cover that one.
+pub spec fn Program.has_rising_years(self) -> Bool {
+  every at, newer in @editions {
+    every before, older in @editions {
+      if before < at and older.year() is some(lesser) and newer.year() is some(greater) {
+        lesser < greater
+      }
+    }
+  }
+}
+
+pub spec fn Edition.year(self) -> Int? {
+  if @name.size == 4 { @name.parse_digits(10) } else { none }
+}
+
 pub fn Records.edition_number(self, software: Software) -> Size? {
   claim if result is some(number) {
     @programs.get(software.program) is some(program)
