@@ -26,9 +26,15 @@ A first visit shows a sample office. **Start your own register** empties it and 
 - **The page covers as many installations as it can,** so a per-person seat may move to someone with more computers. Pin what has to stay. Assignments are otherwise left alone, unless moving them frees a seat.
 - **There's no exact solver.** Where a better assignment may exist, the page warns that it "might cover up to N more".
 
+## Rules of importing
+
+An import adds what the register lacks, and its preview shows what that is. These rules don't reach back: a saved register opens with its editions and people as they were.
+
+- **Years and versions are placed by number.** An edition named with exactly four digits is a year. Any other digits, or groups of digits joined by dots, are a version, and compare group by group, so 9, 9.0, 9.2, 9.10 and 10 are in order. A new year goes just before the program's first listed year that's greater, and a new version just before its first listed version that's greater.
+- **Any other new edition goes last, as the newest.** So a name such as 365 or Pro may need moving by hand, with **Edit name and editions**. Until then, a purchase of "Pro or older" covers every edition listed before it.
+
 ## Questions that the spec leaves open
 
-- **Where does an imported edition belong?** A new one counts as its program's newest, since a name such as 365 or Pro doesn't give its age. The preview shows that order, and **Edit name and editions** changes it. Until then, a purchase of an imported "2016 or older" covers 2024, which may understate the shortfall.
 - **Is each user in an import a person?** Here each name is one person, so leave a shared computer's user blank. A name such as "Shared" or "Administrator" lets one per-person seat cover all of its computers, which may understate the shortfall.
 - **Do licenses expire?** Not here. Remove a subscription when it ends.
 
@@ -43,6 +49,7 @@ These hold for every register, whatever assignments were saved with it. site/src
 5. **An edit removes just what it was asked to.** An installation goes when it's uninstalled, when its program or computer is removed, or when its departing user's computer is wiped. A purchase goes when it or its program is removed. A computer goes when it's removed, and a departing person's is handed on or shared as asked. The other installations, purchases and computers stay as they were, but for the one that's being edited, and no purchase is added but the one that's entered.
 6. **The figures are those of the assignment.** The shortfall is the number of installations that no purchase covers. A purchase lists just what it covers. Its used seats are the number of those installations, or of their users if it's per person, and are never more than were bought. The rest are spare. An installation's pane is given every purchase that could cover it, and the truth about each that it lists: covering, spare, full or unsuited.
 7. **"Might cover up to N more" is never too low.** When a program has that warning, no assignment that keeps rule 1 and the pins covers more than N more of its installations, in an office of any size. When it has none, no such assignment covers more at all, with one exception: the page also leaves the warning out if its search says that it tried every way, and that search is only tested.
+8. **An import keeps editions in order.** Those that were already listed all stay, in the same order among themselves. If a program is new, or none of its years was listed after a greater one, then none is afterward. By rules 4 and 5, an import changes no pin, and no user of a computer that was already listed.
 
 Where the proofs stop:
 
@@ -64,7 +71,8 @@ Each edit, and each register that's read from storage or a backup, is refused if
 - That fair edits are accepted, that new records are added as entered, and what edits do to programs, people and views.
 - The totals for each program, the headline's sums of spare seats and of N, and the reasons that a pane gives.
 - All that the page draws, including the diagram, forecasts, the departure preview and saved views.
-- Saving, undo, two tabs at once, backups, import and export.
+- That an import adds what it lists, and just where each new edition goes, which is compared with a model.
+- Saving, undo, two tabs at once, backups, reading a spreadsheet and export.
 
 To check it all, run `stet prove --thorough` and `stet test --thorough --scripts`.
 

@@ -25,18 +25,16 @@ test "an inventory adds what's new, and leaves the rest alone" {
   )
   expect tab.texts(css(".additions li")) == [
     "Adds 1 person, 3 computers and 3 installations. Nothing is removed.",
-    "Draw will have these editions, oldest first: 2020, 2024, 2016.",
+    "Draw will have these editions, oldest first: 2016, 2020, 2024.",
     "Write will have these editions, oldest first: 9, 10.",
     "The user of LOBBY isn't changed.",
   ]
-  expect tab.texts(css(".forecast")) == ["The shortfall goes from 0 to 3."]
+  expect tab.texts(css(".forecast")) == ["The shortfall goes from 0 to 2."]
   tab.click("Add to register")
+  expect steps.rows(tab).has("Draw 2016 | Ann-tablet | Ann | Named")
   tab.click(css("header nav .badge"))
-  expect steps.rows(tab) == [
-    "Draw 2016 | Ann-tablet | Ann | Uncovered",
-    "Write 9 | Cy-desk | Cy | Uncovered",
-    "Write 10 | Cy-desk | Cy | Uncovered",
-  ]
+  expect steps.rows(tab)
+    == ["Write 9 | Cy-desk | Cy | Uncovered", "Write 10 | Cy-desk | Cy | Uncovered"]
 }
 
 test "the page's own export adds nothing when it's imported" {

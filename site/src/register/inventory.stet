@@ -2,9 +2,10 @@
 import csv
 import unicode { name_key }
 import extra/text_order
+import ./editions { add_edition, keeps_edition_order, keeps_years_rising, order_is_kept_twice }
 import ./records {
-  Computer, ComputerId, Edition, EditionId, Installation, InstallationId, Person, PersonId, Program,
-  ProgramId, Records, Software,
+  Computer, ComputerId, Installation, InstallationId, Person, PersonId, Program, ProgramId, Records,
+  Software,
 }
 
 // A line with no program only adds its computer.
@@ -62,14 +63,8 @@ pub fn add_inventory(edit records: Records, lines: [Line]) {
     if Int(id) <= (old records).last_id { records.computers.get(id) == was }
   }
 
-  claim every id, was in (old records).programs {
-    records.programs.get(id) is some(now) and now.keeps_order_of(was)
-  }
-
-  claim every id, now in records.programs {
-    now.has_rising_years()
-      or ((old records).programs.get(id) is some(was) and not was.has_rising_years())
-  }
+  claim keeps_edition_order((old records).programs, records.programs)
+  claim keeps_years_rising((old records).programs, records.programs)
 
   var names = Names {
     people: Map.of_pairs(records.people.map((id, it) => (name_key(it.name), id))),
@@ -85,10 +80,16 @@ pub fn add_inventory(edit records: Records, lines: [Line]) {
   text_order.sort_by(edit installed, line => line.edition)
   var known = Set.of(records.installations.values())
   for line in installed {
+    invariant keeps_edition_order((old records).programs, records.programs)
+    invariant keeps_years_rising((old records).programs, records.programs)
+
+    spec before = records.programs
     installation = Installation {
       computer: names.computer(edit records, line),
       software: names.software(edit records, line),
     }
+
+    proof order_is_kept_twice((old records).programs, before, records.programs)
 
     if known.add(installation) {
       records.installations[InstallationId(records.new_id())] = installation
@@ -121,17 +122,17 @@ fn Names.computer(edit self, edit records: Records, line: Line) -> ComputerId {
 }
 
 fn Names.software(edit self, edit records: Records, line: Line) -> Software {
+  claim keeps_edition_order((old records).programs, records.programs)
+  claim keeps_years_rising((old records).programs, records.programs)
+
   program = @programs.get_or_insert_by(name_key(line.program), () => ProgramId(records.new_id()))
-  edit editions =
-    records.programs.get_or_insert(program, Program { name: line.program, editions: [] }).editions
-  if editions.first_where(it => name_key(it.name) == name_key(line.edition)) is some(known) {
+  edit listed =
+    records.programs.get_or_insert(program, Program { name: line.program, editions: [] })
+  if listed.editions.first_where(it => name_key(it.name) == name_key(line.edition)) is some(known) {
     return Software { program, edition: known.id }
   }
 
-  // As the newest, it isn't covered by any purchase until the manager has put it in its place.
-  edition = EditionId((editions.map(it => Int(it.id)).max() else 0) + 1)
-  editions.push(Edition { id: edition, name: line.edition })
-  Software { program, edition }
+  Software { program, edition: add_edition(edit listed, line.edition) }
 }
 
 // The computers for which some line names a user other than the one in the records.

@@ -93,15 +93,17 @@ pub spec fn Program.keeps_order_of(self, earlier: Program) -> Bool {
 pub spec fn Program.has_rising_years(self) -> Bool {
   every at, newer in @editions {
     every before, older in @editions {
-      if before < at and older.year() is some(lesser) and newer.year() is some(greater) {
-        lesser < greater
+      if before < at
+          and year_of(older.name) is some(lesser)
+          and year_of(newer.name) is some(greater) {
+        lesser <= greater
       }
     }
   }
 }
 
-pub spec fn Edition.year(self) -> Int? {
-  if @name.size == 4 { @name.parse_digits(10) } else { none }
+pub spec fn year_of(name: Str) -> Int? {
+  if name.size == 4 { name.parse_digits(10) } else { none }
 }
 
 pub fn Records.edition_number(self, software: Software) -> Size? {
