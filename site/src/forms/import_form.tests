@@ -1,4 +1,5 @@
 import test_tabs { BrowserTab, css }
+import ../register/records { Person }
 import ../ui/steps { open_small_office }
 
 with test_tabs
@@ -6,6 +7,12 @@ with test_tabs
 fn paste(tab: BrowserTab, text: Str) {
   tab.click("Import")
   tab.type(css("textarea"), text)
+}
+
+// Pastes these rows under the usual heading, and returns each sentence of the preview.
+fn preview(tab: BrowserTab, rows: [Text]) -> List<Text> {
+  paste(tab, "Computer,User,Program,Edition\n{rows.join("\n")}")
+  tab.texts(css(".additions li, .forecast"))
 }
 
 test "an inventory adds what's new, and leaves the rest alone" {
@@ -35,6 +42,37 @@ test "an inventory adds what's new, and leaves the rest alone" {
   tab.click(css("header nav .badge"))
   expect steps.rows(tab)
     == ["Write 9 | Cy-desk | Cy | Uncovered", "Write 10 | Cy-desk | Cy | Uncovered"]
+}
+
+test "the preview says once that a name was read as no user" {
+  tab = open_small_office("/installations")
+  expect preview(tab, ["K1,Shared,Draw,2024", "K2,shared,Draw,2024", "K3,SHARED,Draw,2024"]) == [
+    "Adds 0 people, 3 computers and 3 installations. Nothing is removed.",
+    "“Shared” was read as no user.",
+    "The shortfall goes from 0 to 3.",
+  ]
+}
+
+test "a name that means no user neither takes a computer nor disputes one" {
+  tab = open_small_office("/installations")
+  rows: List<Text> = ["Tab,Administrator,Draw,2024", "Tab,Ann,Draw,2024", "Lobby,Shared,Draw,2020"]
+  expect preview(tab, rows) == [
+    "Adds 0 people, 1 computer and 1 installation. Nothing is removed.",
+    "“Shared”, “Administrator” were read as no user.",
+    "The shortfall stays at 0.",
+  ]
+  tab.click("Add to register")
+  expect steps.rows(tab).has("Draw 2024 | Tab | Ann | Named")
+}
+
+test "a person who is already called Guest is still that person" {
+  tab = open_small_office("/installations", [:save_person(none, Person { name: "Guest" })])
+  expect preview(tab, ["K1,guest,Draw,2024"]) == [
+    "Adds 0 people, 1 computer and 1 installation. Nothing is removed.",
+    "The shortfall goes from 0 to 1.",
+  ]
+  tab.click("Add to register")
+  expect steps.rows(tab).has("Draw 2024 | K1 | Guest | Uncovered")
 }
 
 test "the page's own export adds nothing when it's imported" {

@@ -108,3 +108,19 @@ test "new editions go where the model puts them, however the listed ones are ord
 
   expect editions_of(register, "Write") == expected.map(it => it.written())
 }
+
+// Each computer's name, and its user's, which is empty if it's shared.
+fn users(register: Register) -> Map<Text, Text> {
+  records = register.records
+  Map.of(records.computers.values(), it => (it.name, records.person_name(it.user)))
+}
+
+fn people(register: Register) -> List<Text> { register.records.people.map((_, it) => it.name) }
+
+test "computers whose user is Shared can't share a per-person seat" {
+  before =
+    imported(small_office(), ["K1,Shared,Draw,2024", "K2,shared,Draw,2024", "K3,SHARED,Draw,2024"])
+  after = bought(before, 1, :per_person, "2024")
+  expect (before.coverage().shortfall(), after.coverage().shortfall()) == (3, 2)
+  expect users(after).values()[4..] == ["", "", ""] and people(after) == ["Ann", "Bo"]
+}
