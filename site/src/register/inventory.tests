@@ -1,7 +1,7 @@
 import extra/text_order
 import ../engine/terms { Basis }
 import ./office { draw, named }
-import ./records { Edition, EditionId, Program, Purchase, Seats }
+import ./records { Edition, EditionId, Person, Program, Purchase, Seats }
 import ./register { Register }
 
 fn small_office() -> Register { Register(office.small_office()) }
@@ -123,4 +123,67 @@ test "computers whose user is Shared can't share a per-person seat" {
   after = bought(before, 1, :per_person, "2024")
   expect (before.coverage().shortfall(), after.coverage().shortfall()) == (3, 2)
   expect users(after).values()[4..] == ["", "", ""] and people(after) == ["Ann", "Bo"]
+}
+
+table User       | text: Str       | is_person: Bool {
+  blank          | ""              | false
+  shared         | "Shared"        | false
+  administrator  | "Administrator" | false
+  admin          | "Admin"         | false
+  guest          | "Guest"         | false
+  nobody         | "None"          | false
+  not_applicable | "N/A"           | false
+  dash           | "-"             | false
+  ann            | "Ann"           | true
+  bo             | "Bo"            | true
+  cy             | "Cy"            | true
+  guest_2        | "Guest 2"       | true
+  dashes         | "--"            | true
+}
+
+table Machine | text: Str {
+  first_new   | "Hot"
+  second_new  | "Tab"
+  lobby       | "Lobby"
+  bo_desk     | "Bo-desk"
+}
+
+type Spelling = usual | upper | lower_and_spaced
+
+data Row { machine: Machine, user: User, spelling: Spelling, has_program: Bool }
+
+fn Row.written(self) -> Text {
+  row = "{@machine.text},{@user.text},{if @has_program { "Draw,2024" } else { "," }}"
+  match @spelling {
+    :usual => row
+    :upper => row.upper_ascii()
+    :lower_and_spaced => row.lower_ascii().replace(",", " , ")
+  }
+}
+
+fn office_with(hired: [User]) -> Register {
+  var register = small_office()
+  for user in Set.of(hired) {
+    if user is :blank | :ann | :bo { continue }
+    register = register.after(:save_person(none, Person { name: user.text }))
+  }
+
+  register
+}
+
+fn User.is_someone(self, register: Register) -> Bool { @is_person or people(register).has(@text) }
+
+test "a name that means no user imports just as a blank does" (hired: List<User>, rows: List<Row>) {
+  before = office_with(hired)
+  blanked =
+    rows.map(row => if row.user.is_someone(before) { row } else { Row { ..row, user: :blank } })
+  expect imported(before, rows.map(it => it.written())).records
+    == imported(before, blanked.map(it => it.written())).records
+}
+
+test "any other name is a person, and so is one that the register has" {
+  user = each(User.all)
+  before = if each(false, true) { office_with([user]) } else { small_office() }
+  after = imported(before, ["K1,{user.text},Draw,2024"])
+  expect users(after)["K1"] == if user.is_someone(before) { user.text } else { "" }
 }
