@@ -32,10 +32,11 @@ An import adds what the register lacks, and its preview shows what that is. Thes
 
 - **Years and versions are placed by number.** An edition named with exactly four digits is a year. Any other digits, or groups of digits joined by dots, are a version, and compare group by group, so 9, 9.0, 9.2, 9.10 and 10 are in order. A new year goes just before the program's first listed year that's greater, and a new version just before its first listed version that's greater.
 - **Any other new edition goes last, as the newest.** So a name such as 365 or Pro may need moving by hand, with **Edit name and editions**. Until then, a purchase of "Pro or older" covers every edition listed before it.
+- **Some names mean no user.** Shared, Administrator, Admin, Guest, None, N/A and a lone "-", in any letter case, count as a blank cell, and the preview says which it found. If the register already has a person of that name, it still means that person.
+- **Any other name is a person,** even one such as Reception, so one per-person seat can cover all of its computers. Leave a shared computer's user blank.
 
 ## Questions that the spec leaves open
 
-- **Is each user in an import a person?** Here each name is one person, so leave a shared computer's user blank. A name such as "Shared" or "Administrator" lets one per-person seat cover all of its computers, which may understate the shortfall.
 - **Do licenses expire?** Not here. Remove a subscription when it ends.
 
 ## What's proved
@@ -72,6 +73,7 @@ Each edit, and each register that's read from storage or a backup, is refused if
 - The totals for each program, the headline's sums of spare seats and of N, and the reasons that a pane gives.
 - All that the page draws, including the diagram, forecasts, the departure preview and saved views.
 - That an import adds what it lists, and just where each new edition goes, which is compared with a model.
+- That the names for no user import just as a blank does.
 - Saving, undo, two tabs at once, backups, reading a spreadsheet and export.
 
 To check it all, run `stet prove --thorough` and `stet test --thorough --scripts`.

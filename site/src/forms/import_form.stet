@@ -2,7 +2,8 @@ import uploads
 import ../register/changes { Change }
 import ../register/coverage { Coverage }
 import ../register/impact { installations }
-import ../register/inventory { Line, read_inventory, with_other_users }
+import ../register/inventory { Line, read_inventory }
+import ../register/inventory_users { placeholders_in, with_other_users }
 import ../store
 import ./form_dialog { FormDialog, ShortfallChange }
 
@@ -71,10 +72,15 @@ view Preview(lines: [Line], after: Coverage) {
   people = (then.people.size - now.people.size).with_noun("person", "people")
   computers = (then.computers.size - now.computers.size).with_noun("computer", "computers")
   added = installations(then.installations.size - now.installations.size)
+  placeholders = placeholders_in(now, lines).map(name => "“{name}”")
   disputed = with_other_users(then, lines)
 
   <ul class="additions">
     <li>"Adds {people}, {computers} and {added}. Nothing is removed."</li>
+    if not placeholders.is_empty() {
+      verb = if placeholders.size == 1 { "was" } else { "were" }
+      <li>"{placeholders.join(", ")} {verb} read as no user."</li>
+    }
     for id, program in then.programs if now.programs.get(id) != program {
       <li>
         "{program.name} will have these editions, oldest first: {program.editions.map(it => it.name).join(", ")}."

@@ -3,6 +3,7 @@ import csv
 import unicode { name_key }
 import extra/text_order
 import ./editions { add_edition, keeps_edition_order, keeps_years_rising, order_is_kept_twice }
+import ./inventory_users { without_placeholders }
 import ./records {
   Computer, ComputerId, Installation, InstallationId, Person, PersonId, Program, ProgramId, Records,
   Software,
@@ -73,7 +74,9 @@ pub fn add_inventory(edit records: Records, lines: [Line]) {
   }
 
   // A new computer gets its user even if only one of its lines names them.
-  for line in lines.sorted_by(it => it.user.is_empty()) { _ = names.computer(edit records, line) }
+  for line in without_placeholders(records, lines).sorted_by(it => it.user.is_empty()) {
+    _ = names.computer(edit records, line)
+  }
 
   // This order puts a new edition 9 before a new edition 10.
   var installed = lines.filter(line => not line.program.is_empty())
@@ -133,15 +136,4 @@ fn Names.software(edit self, edit records: Records, line: Line) -> Software {
   }
 
   Software { program, edition: add_edition(edit listed, line.edition) }
-}
-
-// The computers for which some line names a user other than the one in the records.
-pub fn with_other_users(records: Records, lines: [Line]) -> List<Text> {
-  users = Map.of_pairs(
-    records.computers.map((_, it) => (name_key(it.name), name_key(records.person_name(it.user))))
-  )
-  differing = lines.filter(
-    line => not line.user.is_empty() and users.get(name_key(line.computer)) != name_key(line.user)
-  )
-  Set.of(differing.map(line => line.computer)).keys()
 }
