@@ -75,6 +75,32 @@ test "a person who is already called Guest is still that person" {
   expect steps.rows(tab).has("Draw 2024 | K1 | Guest | Uncovered")
 }
 
+test "a new computer with several users is shared, whoever comes first" {
+  order = each("Ann Bo Cy", "Ann Cy Bo", "Bo Ann Cy", "Bo Cy Ann", "Cy Ann Bo", "Cy Bo Ann")
+  tab = open_small_office("/installations")
+  expect preview(tab, order.words().list().map(user => "Hot,{user},Draw,2024")) == [
+    "Adds 0 people, 1 computer and 1 installation. Nothing is removed.",
+    "Hot will be shared, because several people use it.",
+    "The shortfall goes from 0 to 1.",
+  ]
+  tab.click("Add to register")
+  expect steps.rows(tab).has("Draw 2024 | Hot | Shared | Uncovered")
+}
+
+test "the preview names each newly shared computer once, and a listed one keeps its user" {
+  tab = open_small_office("/installations")
+  rows: List<Text> = [
+    "Hot,Ann,,", "HOT,Bo,,", "Tab,Cy,,", "Tab,Di,,", "Bo-desk,Ann,,", "Bo-desk,Bo,,",
+    "Own,Cy,,", "Own,,,", "Own,CY,,",
+  ]
+  expect preview(tab, rows) == [
+    "Adds 1 person, 3 computers and 0 installations. Nothing is removed.",
+    "Hot, Tab will be shared, because several people use each.",
+    "The user of Bo-desk isn't changed.",
+    "The shortfall stays at 0.",
+  ]
+}
+
 test "the page's own export adds nothing when it's imported" {
   tab = open_small_office("/installations")
   tab.click("Export CSV")
