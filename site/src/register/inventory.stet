@@ -3,7 +3,7 @@ import csv
 import unicode { name_key }
 import extra/text_order
 import ./editions { add_edition, keeps_edition_order, keeps_years_rising, order_is_kept_twice }
-import ./inventory_users { without_placeholders }
+import ./inventory_users { agree_on_users, without_placeholders }
 import ./records {
   Computer, ComputerId, Installation, InstallationId, Person, PersonId, Program, ProgramId, Records,
   Software,
@@ -73,10 +73,7 @@ pub fn add_inventory(edit records: Records, lines: [Line]) {
     programs: Map.of_pairs(records.programs.map((id, it) => (name_key(it.name), id))),
   }
 
-  // A new computer gets its user even if only one of its lines names them.
-  for line in without_placeholders(records, lines).sorted_by(it => it.user.is_empty()) {
-    _ = names.computer(edit records, line)
-  }
+  names.add_computers(edit records, without_placeholders(records, lines))
 
   // This order puts a new edition 9 before a new edition 10.
   var installed = lines.filter(line => not line.program.is_empty())
@@ -113,6 +110,14 @@ fn Names.person(edit self, edit records: Records, name: Str) -> PersonId {
     records.people[id] = Person { name }
     id
   })
+}
+
+fn Names.add_computers(edit self, edit records: Records, lines: [Line]) {
+  // Just one line gives a computer its user, so it mustn't matter which.
+  proved require agree_on_users(lines)
+
+  // A new computer gets its user even if only one of its lines names them.
+  for line in lines.sorted_by(it => it.user.is_empty()) { _ = @computer(edit records, line) }
 }
 
 fn Names.computer(edit self, edit records: Records, line: Line) -> ComputerId {

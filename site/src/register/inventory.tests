@@ -1,3 +1,4 @@
+import random
 import extra/text_order
 import ../engine/terms { Basis }
 import ./office { draw, named }
@@ -186,4 +187,35 @@ test "any other name is a person, and so is one that the register has" {
   before = if each(false, true) { office_with([user]) } else { small_office() }
   after = imported(before, ["K1,{user.text},Draw,2024"])
   expect users(after)["K1"] == if user.is_someone(before) { user.text } else { "" }
+}
+
+test "in any order, a new computer goes to its only user, or else is shared" (
+  hired: List<User>,
+  rows: List<Row>,
+  seed: u64,
+) {
+  before = office_with(hired)
+  var expected_users = users(before), expected_people = Set.of(people(before))
+  for machine in Set.of(rows.map(row => row.machine)) {
+    if expected_users.has(machine.text) { continue }
+    theirs = rows.filter(row => row.machine == machine and row.user.is_someone(before))
+    expected_users[machine.text] = ""
+    if Set.of(theirs.map(row => row.user)).keys() is [only] {
+      expected_users[machine.text] = only.text
+      expected_people.add(only.text)
+    }
+  }
+
+  var written = rows.map(it => it.written()), dice = random.new(seed)
+  for _ in 0..3 {
+    after = imported(before, written)
+    expect lowered_and_sorted(users(after).map((computer, user) => "{computer}: {user}"))
+      == lowered_and_sorted(expected_users.map((computer, user) => "{computer}: {user}"))
+    expect lowered_and_sorted(people(after)) == lowered_and_sorted(expected_people.keys())
+    dice.shuffle(edit written)
+  }
+}
+
+fn lowered_and_sorted(names: [Text]) -> List<Text> {
+  names.map(name => name.lower_ascii()).sorted()
 }

@@ -23,6 +23,20 @@ pub fn placeholders_in(records: Records, lines: [Line]) -> List<Text> {
   placeholders(records).filter(name => users.has(name_key(name)))
 }
 
+// No computer's lines name two different people.
+pub spec fn agree_on_users(lines: [Line]) -> Bool {
+  every line in lines {
+    every other in lines { not disagree(line, other) }
+  }
+}
+
+spec fn disagree(line: Line, other: Line) -> Bool {
+  name_key(line.computer) == name_key(other.computer)
+    and not line.user.is_empty()
+    and not other.user.is_empty()
+    and name_key(line.user) != name_key(other.user)
+}
+
 // The computers for which some line names a user other than the one in the records.
 pub fn with_other_users(records: Records, lines: [Line]) -> List<Text> {
   users = Map.of_pairs(
