@@ -34,6 +34,7 @@ An import adds what the register lacks, and its preview shows what that is. Thes
 - **Any other new edition goes last, as the newest.** So a name such as 365 or Pro may need moving by hand, with **Edit name and editions**. Until then, a purchase of "Pro or older" covers every edition listed before it.
 - **Some names mean no user.** Shared, Administrator, Admin, Guest, None, N/A and a lone "-", in any letter case, count as a blank cell, and the preview says which it found. If the register already has a person of that name, it still means that person.
 - **Any other name is a person,** even one such as Reception, so one per-person seat can cover all of its computers. Leave a shared computer's user blank.
+- **A new computer whose lines name two or more people is shared,** whatever their order, and the preview says so. Nobody is added to People for that computer alone, and a blank isn't a second person. A computer that's already listed keeps its user, and the preview says if a line named another.
 
 ## Questions that the spec leaves open
 
@@ -74,6 +75,7 @@ Each edit, and each register that's read from storage or a backup, is refused if
 - All that the page draws, including the diagram, forecasts, the departure preview and saved views.
 - That an import adds what it lists, and just where each new edition goes, which is compared with a model.
 - That the names for no user import just as a blank does.
+- **Who gets an imported computer,** and that reordering the lines doesn't change it. Shuffled inventories are compared with a model. The step that settles disagreements is proved: it blanks the user of just those computers whose lines name several people, so the lines that computers are added from never disagree.
 - Saving, undo, two tabs at once, backups, reading a spreadsheet and export.
 
 To check it all, run `stet prove --thorough` and `stet test --thorough --scripts`.

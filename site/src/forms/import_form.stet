@@ -3,7 +3,7 @@ import ../register/changes { Change }
 import ../register/coverage { Coverage }
 import ../register/impact { installations }
 import ../register/inventory { Line, read_inventory }
-import ../register/inventory_users { placeholders_in, with_other_users }
+import ../register/inventory_users { placeholders_in, with_other_users, with_several_users }
 import ../store
 import ./form_dialog { FormDialog, ShortfallChange }
 
@@ -73,13 +73,18 @@ view Preview(lines: [Line], after: Coverage) {
   computers = (then.computers.size - now.computers.size).with_noun("computer", "computers")
   added = installations(then.installations.size - now.installations.size)
   placeholders = placeholders_in(now, lines).map(name => "“{name}”")
-  disputed = with_other_users(then, lines)
+  shared = with_several_users(now, lines)
+  disputed = with_other_users(now, lines)
 
   <ul class="additions">
     <li>"Adds {people}, {computers} and {added}. Nothing is removed."</li>
     if not placeholders.is_empty() {
       verb = if placeholders.size == 1 { "was" } else { "were" }
       <li>"{placeholders.join(", ")} {verb} read as no user."</li>
+    }
+    if not shared.is_empty() {
+      pronoun = if shared.size == 1 { "it" } else { "each" }
+      <li>"{shared.join(", ")} will be shared, because several people use {pronoun}."</li>
     }
     for id, program in then.programs if now.programs.get(id) != program {
       <li>

@@ -3,7 +3,7 @@ import csv
 import unicode { name_key }
 import extra/text_order
 import ./editions { add_edition, keeps_edition_order, keeps_years_rising, order_is_kept_twice }
-import ./inventory_users { agree_on_users, without_placeholders }
+import ./inventory_users { agree_on_users, with_sole_users, without_placeholders }
 import ./records {
   Computer, ComputerId, Installation, InstallationId, Person, PersonId, Program, ProgramId, Records,
   Software,
@@ -60,10 +60,7 @@ fn cell(reader: csv.Reader, column: Str) -> Text {
 pub fn add_inventory(edit records: Records, lines: [Line]) {
   proved require records.has_fresh_ids()
   claim records.adds_to(old records)
-  claim every id, was in (old records).computers {
-    if Int(id) <= (old records).last_id { records.computers.get(id) == was }
-  }
-
+  claim keeps_computers(old records, records)
   claim keeps_edition_order((old records).programs, records.programs)
   claim keeps_years_rising((old records).programs, records.programs)
 
@@ -73,7 +70,7 @@ pub fn add_inventory(edit records: Records, lines: [Line]) {
     programs: Map.of_pairs(records.programs.map((id, it) => (name_key(it.name), id))),
   }
 
-  names.add_computers(edit records, without_placeholders(records, lines))
+  names.add_computers(edit records, with_sole_users(without_placeholders(records, lines)))
 
   // This order puts a new edition 9 before a new edition 10.
   var installed = lines.filter(line => not line.program.is_empty())
@@ -97,6 +94,12 @@ pub fn add_inventory(edit records: Records, lines: [Line]) {
   }
 }
 
+spec fn keeps_computers(before: Records, after: Records) -> Bool {
+  every id, was in before.computers {
+    if Int(id) <= before.last_id { after.computers.get(id) == was }
+  }
+}
+
 // Each method finds a record by its name, or else adds it.
 type Names {
   people: Map<Text, PersonId>,
@@ -115,6 +118,7 @@ fn Names.person(edit self, edit records: Records, name: Str) -> PersonId {
 fn Names.add_computers(edit self, edit records: Records, lines: [Line]) {
   // Just one line gives a computer its user, so it mustn't matter which.
   proved require agree_on_users(lines)
+  claim records.adds_to(old records) and keeps_computers(old records, records)
 
   // A new computer gets its user even if only one of its lines names them.
   for line in lines.sorted_by(it => it.user.is_empty()) { _ = @computer(edit records, line) }
