@@ -109,6 +109,19 @@ test "the page's own export adds nothing when it's imported" {
     == ["Adds 0 people, 0 computers and 0 installations. Nothing is removed."]
 }
 
+test "an inch mark is an ordinary character, and survives an export" {
+  tab = open_small_office("/installations")
+  paste(tab, "Computer,User,Program,Edition\n27\" iMac,Ann,Draw,2024".replace(",", each(",", "\t")))
+  expect tab.texts(css(".forecast")) == ["The shortfall stays at 0."]
+  tab.click("Add to register")
+  expect steps.rows(tab).has(`Draw 2024 | 27" iMac | Ann | Named`)
+
+  tab.click("Export CSV")
+  paste(tab, tab.downloads()[0].text())
+  expect tab.texts(css(".additions li"))
+    == ["Adds 0 people, 0 computers and 0 installations. Nothing is removed."]
+}
+
 test "an inventory that can't be read says where the mistake is" {
   (text, reason) = each(
     ("Computer,Program\nPC,Draw", "The first line has no Edition column."),
