@@ -35,9 +35,11 @@ An import adds what the register lacks, and its preview shows what that is. Thes
 - **Some names mean no user.** Shared, Administrator, Admin, Guest, None, N/A and a lone "-", in any letter case, count as a blank cell, and the preview says which it found. If the register already has a person of that name, it still means that person.
 - **Any other name is a person,** even one such as Reception, so one per-person seat can cover all of its computers. Leave a shared computer's user blank.
 - **A new computer whose lines name two or more people is shared,** whatever their order, and the preview says so. Nobody is added to People for that computer alone, and a blank isn't a second person. A computer that's already listed keeps its user, and the preview says if a line named another.
+- **A quote inside a cell is an ordinary character,** as in 27" iMac. A cell that begins with one has to be quoted as CSV requires, or the import is refused with the line's number.
 
 ## Questions that the spec leaves open
 
+- **Does a cell begin with a quote if a space comes first,** as in `K1, "Shared"`? Here that line is refused. Taking the quotes as part of the name would add a person, and could hide a shortfall.
 - **Do licenses expire?** Not here. Remove a subscription when it ends.
 
 ## What's proved

@@ -15,13 +15,22 @@ pub data Line { computer: Text, user: Text, program: Text, edition: Text }
 pub data Unreadable { reason: Text }
 
 pub fn read_inventory(text: Str) -> List<Line> fails Unreadable {
-  read_lines(text) catch csv.ParseError(error) {
+  read_with_inch_marks(text) catch csv.ParseError(error) {
     fail Unreadable { reason: "Line {error.line} can't be read: {error.kind.message()}." }
   }
 }
 
-fn read_lines(text: Str) -> List<Line> {
-  var reader = csv.named_reader(text, csv.guess_separator(text)), lines = List<Line>()
+// Only text with a quote inside a cell is repaired, since a repair can rewrite line endings too.
+fn read_with_inch_marks(text: Str) -> List<Line> {
+  separator = csv.guess_separator(text)
+  read_lines(text, separator) catch csv.ParseError(error) {
+    if error.kind != :bare_quote { fail error }
+    read_lines(csv.repair(text, separator, csv.Leniency { quotes: :allow_bare }), separator)
+  }
+}
+
+fn read_lines(text: Str, separator: csv.Separator) -> List<Line> {
+  var reader = csv.named_reader(text, separator), lines = List<Line>()
   reader.rename_columns(name => name_key(name))
   for column in ["Computer", "Program", "Edition"] {
     if not reader.names.has(name_key(column)) {
@@ -77,6 +86,7 @@ pub fn add_inventory(edit records: Records, lines: [Line]) {
   text_order.sort_by(edit installed, line => line.edition)
   var known = Set.of(records.installations.values())
   for line in installed {
+    invariant records.adds_to(old records) and keeps_computers(old records, records)
     invariant keeps_edition_order((old records).programs, records.programs)
     invariant keeps_years_rising((old records).programs, records.programs)
 

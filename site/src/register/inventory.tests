@@ -219,3 +219,35 @@ test "in any order, a new computer goes to its only user, or else is shared" (
 fn lowered_and_sorted(names: [Text]) -> List<Text> {
   names.map(name => name.lower_ascii()).sorted()
 }
+
+table Piece | text: Str {
+  quote     | `"`
+  word      | " iMac"
+  digits    | "27"
+}
+
+test "quotes anywhere after a cell's start are read as they're written" (names: List<List<Piece>>) {
+  separator = each(",", "\t", ";")
+  cells = names.map(pieces => "K{pieces.map(it => "{it.text}").join("")}")
+  text = sheet(cells.map(it => "{it},{it},{it},{it}")).replace(",", separator)
+  expect read_inventory(text)
+    == cells.map(it => Line { computer: it, user: it, program: it, edition: it })
+}
+
+// The last line's computer, or else why the rows were refused.
+fn reading(rows: [Text]) -> Text {
+  lines = read_inventory(sheet(rows)) catch problem { return problem.reason }
+  lines[lines.size - 1].computer
+}
+
+test "a cell that begins with a quote is read strictly, even after an inch mark" {
+  (row, expected) = each(
+    (`"K1, 27""",,Draw,2024`, `K1, 27"`),
+    (`"K1,,Draw,2024`, "Line 3 can't be read: a quote isn't closed."),
+    (`"K1" old,,Draw,2024`, "Line 3 can't be read: there's text after a cell's closing quote."),
+    (`K1, "Shared",Draw,2024`, "Line 3 can't be read: an unquoted cell contains a quote."),
+  )
+  expect reading([each("iMac,,,", `27" iMac,,,`), row]) == expected
+}
+
+expect reading([`"K1,,Draw,2024`]) == "Line 2 can't be read: a quote isn't closed."
