@@ -1,9 +1,10 @@
+import json
 import random
 import extra/text_order
 import ../engine/terms { Basis }
-import ./office { draw, named }
+import ./office { draw, flex, named, old_box, on_ann_desk, on_lobby }
 import ./records { Edition, EditionId, Person, Program, Purchase, Seats }
-import ./register { Register }
+import ./register { Register, read_register }
 
 fn small_office() -> Register { Register(office.small_office()) }
 
@@ -251,3 +252,18 @@ test "a cell that begins with a quote is read strictly, even after an inch mark"
 }
 
 expect reading([`"K1,,Draw,2024`]) == "Line 2 can't be read: a quote isn't closed."
+
+test "pins still hold when new editions go before and between theirs" {
+  pinned = small_office().after(:pin(on_lobby, old_box)).after(:pin(on_ann_desk, flex))
+  after = imported(pinned, ["Lobby,Ann,Draw,2016", "Ann-desk,Bo,Draw,2022", "Ann-desk,Cy,,"])
+  expect after.records.pins == pinned.records.pins and users(after) == users(pinned)
+  expect after.coverage().covered_by(old_box) == [on_lobby]
+  expect after.coverage().covered_by(flex) == [on_ann_desk]
+}
+
+test "a saved register keeps its editions' order, and a person called Shared" {
+  var records = office.small_office()
+  records.programs[draw].editions.push(Edition { id: EditionId(3), name: "2016" })
+  records.people[office.bo].name = "Shared"
+  expect read_register(json.encode(Register(records)))?.records == records
+}
