@@ -5,8 +5,8 @@ import extra/text_order
 import ./editions { add_edition, keeps_edition_order, keeps_years_rising, order_is_kept_twice }
 import ./inventory_users { agree_on_users, with_sole_users, without_placeholders }
 import ./records {
-  Computer, ComputerId, Installation, InstallationId, Person, PersonId, Program, ProgramId, Records,
-  Software,
+  Computer, ComputerId, EditionId, Installation, InstallationId, Person, PersonId, Program,
+  ProgramId, Records, Software,
 }
 
 // A line with no program only adds its computer.
@@ -81,7 +81,7 @@ pub fn add_inventory(edit records: Records, lines: [Line]) {
 
   names.add_computers(edit records, with_sole_users(without_placeholders(records, lines)))
 
-  // This order puts a new edition 9 before a new edition 10.
+  // New editions are placed in the order of their names, and not of their lines.
   var installed = lines.filter(line => not line.program.is_empty())
   text_order.sort_by(edit installed, line => line.edition)
   var known = Set.of(records.installations.values())
@@ -115,6 +115,7 @@ type Names {
   people: Map<Text, PersonId>,
   computers: Map<Text, ComputerId>,
   programs: Map<Text, ProgramId>,
+  editions: Map<ProgramId, Map<Text, EditionId>> = Map(),
 }
 
 fn Names.person(edit self, edit records: Records, name: Str) -> PersonId {
@@ -150,9 +151,11 @@ fn Names.software(edit self, edit records: Records, line: Line) -> Software {
   program = @programs.get_or_insert_by(name_key(line.program), () => ProgramId(records.new_id()))
   edit listed =
     records.programs.get_or_insert(program, Program { name: line.program, editions: [] })
-  if listed.editions.first_where(it => name_key(it.name) == name_key(line.edition)) is some(known) {
-    return Software { program, edition: known.id }
-  }
-
-  Software { program, edition: add_edition(edit listed, line.edition) }
+  edit ids = @editions.get_or_insert_by(
+    program,
+    () => Map.of(listed.editions, it => (name_key(it.name), it.id)),
+  )
+  edition =
+    ids.get_or_insert_by(name_key(line.edition), () => add_edition(edit listed, line.edition))
+  Software { program, edition }
 }
