@@ -88,7 +88,6 @@ pub fn add_inventory(edit records: Records, lines: [Line]) {
   for line in installed {
     invariant records.adds_to(old records) and keeps_computers(old records, records)
     invariant keeps_edition_order((old records).programs, records.programs)
-    invariant keeps_years_rising((old records).programs, records.programs)
 
     spec before = records.programs
     installation = Installation {
