@@ -31,7 +31,7 @@ A first visit shows a sample office. **Start your own register** empties it and 
 An import adds what the register lacks, and its preview shows what that is. These rules don't reach back: a saved register opens with its editions and people as they were.
 
 - **Years and versions are placed by number.** An edition named with exactly four digits is a year. Any other digits, or groups of digits joined by dots, are a version, and compare group by group, so 9, 9.0, 9.2, 9.10 and 10 are in order. A new year goes just before the program's first listed year that's greater, and a new version just before its first listed version that's greater.
-- **Any other new edition goes last, as the newest.** So a name such as 365 or Pro may need moving by hand, with **Edit name and editions**. Until then, a purchase of "Pro or older" covers every edition listed before it.
+- **A new edition goes last, as the newest, if none is greater or it's neither kind.** So a name such as 365 or Pro may need moving by hand, with **Edit name and editions**. Until then, a purchase of "Pro or older" covers every edition listed before it.
 - **Some names mean no user.** Shared, Administrator, Admin, Guest, None, N/A and a lone "-", in any letter case, count as a blank cell, and the preview says which it found. If the register already has a person of that name, it still means that person.
 - **Any other name is a person,** even one such as Reception, so one per-person seat can cover all of its computers. Leave a shared computer's user blank.
 - **A new computer whose lines name two or more people is shared,** whatever their order, and the preview says so. Nobody is added to People for that computer alone, and a blank isn't a second person. A computer that's already listed keeps its user, and the preview says if a line named another.
@@ -77,7 +77,7 @@ Each edit, and each register that's read from storage or a backup, is refused if
 - All that the page draws, including the diagram, forecasts, the departure preview and saved views.
 - That an import adds what it lists, and just where each new edition goes, which is compared with a model.
 - That the names for no user import just as a blank does.
-- **Who gets an imported computer,** and that reordering the lines doesn't change it. Shuffled inventories are compared with a model. The step that settles disagreements is proved: it blanks the user of just those computers whose lines name several people, so the lines that computers are added from never disagree.
+- **Who gets an imported computer,** and that reordering the lines doesn't change it. Shuffled inventories are compared with a model. One step is proved: it blanks the user of just those computers whose lines name several people, and leaves no two lines that disagree. Adding computers and people from those lines is only tested.
 - Saving, undo, two tabs at once, backups, reading a spreadsheet and export.
 
 To check it all, run `stet prove --thorough` and `stet test --thorough --scripts`.
