@@ -9,7 +9,7 @@ It's written in Stet, whose pages are experimental. This one has only been tried
 
 ## Using it
 
-A first visit shows a sample office. **Start your own register** empties it and guides you through programs, purchases, people, computers and installations. You can also import a spreadsheet of what's installed.
+A first visit shows a sample office. **Start your own register** empties it and guides you through programs, purchases, people, computers and installations. You can also import a spreadsheet of what's installed, and later update the register to match a new one.
 
 - **Overview** draws which purchases cover which editions, and offers a purchase for each gap.
 - **Installations** has a pane for each one, which names the purchase that covers it or says why none does. Pin it there.
@@ -22,13 +22,14 @@ A first visit shows a sample office. **Start your own register** empties it and 
 
 - **Two editions on one computer take two per-machine seats.**
 - **A per-person seat covers all of one person's computers, and never a shared one.**
-- **An edit that would break a pin is refused,** with the reason. A pinned per-person seat goes with a computer that's handed on, away from the first person's other computers. Uninstalling ends a pin.
+- **An edit that would break a pin is refused,** with the reason, unless it's a departure or an update in which you agree to lose that pin. A pinned per-person seat goes with a computer that's handed on, away from the first person's other computers. Uninstalling ends a pin.
 - **The page covers as many installations as it can,** so a per-person seat may move to someone with more computers. Pin what has to stay. Assignments are otherwise left alone, unless moving them frees a seat.
+- **Licenses don't expire.** Remove a subscription when it ends.
 - **There's no exact solver.** Where a better assignment may exist, the page warns that it "might cover up to N more".
 
 ## Rules of importing
 
-An import adds what the register lacks, and its preview shows what that is. These rules don't reach back: a saved register opens with its editions and people as they were.
+An import with **Add only**, which is the default, adds what the register lacks, and its preview shows what that is. These rules don't reach back: a saved register opens with its editions and people as they were.
 
 - **Years and versions are placed by number.** An edition named with exactly four digits is a year. Any other digits, or groups of digits joined by dots, are a version, and compare group by group, so 9, 9.0, 9.2, 9.10 and 10 are in order. A new year goes just before the program's first listed year that's greater, and a new version just before its first listed version that's greater.
 - **A new edition goes last, as the newest, if none is greater or it's neither kind.** So a name such as 365 or Pro may need moving by hand, with **Edit name and editions**. Until then, a purchase of "Pro or older" covers every edition listed before it.
@@ -36,11 +37,22 @@ An import adds what the register lacks, and its preview shows what that is. Thes
 - **Any other name is a person,** even one such as Reception, so one per-person seat can cover all of its computers. Leave a shared computer's user blank.
 - **A new computer whose lines name two or more people is shared,** whatever their order, and the preview says so. Nobody is added to People for that computer alone, and a blank isn't a second person. A computer that's already listed keeps its user, and the preview says if a line named another.
 - **A quote inside a cell is an ordinary character,** as in 27" iMac. A cell that begins with one has to be quoted as CSV requires, or the import is refused with the line's number.
+- **A quoted cell after a space is refused,** as in `K1, "Shared"`. Taking the quotes as part of the name would add a person, and could hide a shortfall.
 
-## Questions that the spec leaves open
+## Rules of updating
 
-- **Does a cell begin with a quote if a space comes first,** as in `K1, "Shared"`? Here that line is refused. Taking the quotes as part of the name would add a person, and could hide a shortfall.
-- **Do licenses expire?** Not here. Remove a subscription when it ends.
+**Update to match** reads the same lines as **Add only**, adds what that would, and then follows these rules. A computer is *scanned* if any line names it, even one with no program, and a program is *reported* if any line names it.
+
+- **A scanned computer loses each installation of a reported program that its lines don't list.** Its unreported programs are left alone, and the preview names them.
+- **If exactly one edition of a program goes from a computer and exactly one comes, that installation changes edition,** and keeps a pin that still fits. Anything else is removals and additions.
+- **A scanned computer goes to the one person that its lines name,** who is added if new. It becomes shared if they name several, and nobody is added for that alone.
+- **If its lines name nobody, it keeps its user, unless one says Shared,** in any letter case, which makes it shared. As in an import, a person who is already called Shared is that person, and Shared beside one person's name isn't a second person.
+- **Someone who loses their last computer stays in People,** and the preview names them.
+- **A computer that wasn't scanned is kept, unless you tick it** for removal with its installations. A tick counts only while its computer is listed as missing.
+- **A pin ends only if the preview lists it and you agree.** It's listed if its installation goes, if its purchase can't cover the new edition, or if that's per person and the computer becomes shared. If a per-person purchase's other pins would still need more seats than were bought, all of its pins on computers whose user changes are listed too.
+- **If another pin joins the list, you have to agree again,** even if it was there earlier. One that leaves the list doesn't undo your agreement.
+- **The preview counts and lists each change,** shows the shortfall before and after, and follows your ticks. If nothing would change, there's nothing to apply. One Undo takes back the whole update.
+- **An update never changes a purchase or a saved view,** removes a person, program or edition, or reorders listed editions. Updating again from the same lines, in any order and with nothing ticked, changes nothing.
 
 ## What's proved
 
