@@ -5,6 +5,7 @@ import ./records {
   ProgramId, Purchase, PurchaseId, Records, SavedView, Software,
 }
 import ./refusals { Refusal, pins_are_linked }
+import ./update { Update }
 
 // A record that's saved with no id is added.
 pub type Change =
@@ -14,6 +15,7 @@ pub type Change =
   | save_purchase(PurchaseId?, Purchase)
   | install(Software, List<ComputerId>)
   | add_inventory(List<Line>)
+  | update(Update)
   | change_edition(InstallationId, EditionId)
   | pin(InstallationId, PurchaseId)
   | unpin(InstallationId)
@@ -144,6 +146,7 @@ pub fn Change.apply(self, edit records: Records) fails Refusal {
       records.purchases[id else PurchaseId(records.new_id())] = purchase
     :install(software, computers) => install(edit records, software, computers)
     :add_inventory(lines) => add_inventory(edit records, lines)
+    :update(update) => update.apply(edit records)
     :change_edition(id, edition) => records.installations[id].software.edition = edition
     :pin(id, purchase) => records.pins[id] = purchase
     :unpin(id) => records.pins.swap_remove(id)

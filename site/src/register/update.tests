@@ -1,0 +1,64 @@
+import ./inventory { read_inventory }
+import ./office { draw, draw_2020, draw_2024, flex, lobby, on_bo_desk, on_lobby }
+import ./register { Register }
+
+fn small_office() -> Register { Register(office.small_office()) }
+
+fn lines_of(rows: [Text]) -> List<Line> {
+  read_inventory("Computer,User,Program,Edition\n{rows.join("\n")}")
+}
+
+fn updated(register: Register, rows: [Text]) -> Register {
+  register.after(:update(Update { lines: lines_of(rows) }))
+}
+
+fn installed(register: Register) -> List<Text> {
+  register.records.installations.keys().map(id => register.records.describe(id))
+}
+
+fn shortfall(register: Register) -> Int { register.coverage().shortfall() }
+
+test "one edition in place of another is the same installation, where an import adds a second" {
+  rows: List<Text> = ["Bo-desk,Bo,Draw,2020"]
+  after = updated(small_office(), rows)
+  expect after.records.installations[on_bo_desk].software == draw_2020
+  expect (after.records.installations.size, after.records.computers.size, shortfall(after))
+    == (4, 4, 0)
+
+  added = small_office().after(:add_inventory(lines_of(rows)))
+  expect (added.records.installations.size, shortfall(added)) == (5, 1)
+}
+
+test "a line with no program scans its computer, which keeps only its unreported programs" {
+  before = small_office().after(:add_inventory(lines_of(["Lobby,,Write,9"])))
+  after = updated(before, ["Lobby,,,", "Bo-desk,Bo,Draw,2024"])
+  expect installed(after) == [
+    "Draw 2020 on Ann-desk",
+    "Draw 2024 on Ann-laptop",
+    "Draw 2024 on Bo-desk",
+    "Write 9 on Lobby",
+  ]
+  expect (shortfall(before), shortfall(after)) == (1, 1)
+}
+
+test "two editions in place of one are a removal and two additions" {
+  after = updated(small_office(), ["Bo-desk,Bo,Draw,2016", "Bo-desk,Bo,Draw,2020"])
+  expect not after.records.installations.has(on_bo_desk)
+  expect installed(after)[3..] == ["Draw 2016 on Bo-desk", "Draw 2020 on Bo-desk"]
+  expect after.records.programs[draw].editions.map(it => it.name) == ["2016", "2020", "2024"]
+}
+
+test "one edition in place of two is two removals and an addition" {
+  before = small_office().after(:install(draw_2024, [lobby]))
+  after = updated(before, ["Lobby,,Draw,2016"])
+  expect installed(after)[3..] == ["Draw 2016 on Lobby"]
+  expect not before.records.installations.has(after.records.installations.key_at(3))
+}
+
+test "an edition changes beside one that stays, however its lines are spelled or repeated" {
+  before = small_office().after(:install(draw_2024, [lobby])).after(:pin(on_lobby, flex))
+  after = updated(before, ["LOBBY,,draw,2024", "lobby,,DRAW,2016", "Lobby,,Draw,2016"])
+  expect after.records.installations.keys() == before.records.installations.keys()
+  expect after.records.describe(on_lobby) == "Draw 2016 on Lobby"
+  expect after.records.pins == before.records.pins
+}
