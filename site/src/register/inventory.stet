@@ -3,7 +3,7 @@ import csv
 import unicode { name_key }
 import extra/text_order
 import ./editions { add_edition, keeps_edition_order, keeps_years_rising, order_is_kept_twice }
-import ./inventory_users { agree_on_users, with_sole_users, without_placeholders }
+import ./inventory_users { agree_on_users, stated_users, with_sole_users, without_placeholders }
 import ./records {
   Computer, ComputerId, EditionId, Installation, InstallationId, Person, PersonId, Program,
   ProgramId, Records, Software,
@@ -73,12 +73,7 @@ pub fn add_inventory(edit records: Records, lines: [Line]) {
   claim keeps_edition_order((old records).programs, records.programs)
   claim keeps_years_rising((old records).programs, records.programs)
 
-  var names = Names {
-    people: Map.of_pairs(records.people.map((id, it) => (name_key(it.name), id))),
-    computers: Map.of_pairs(records.computers.map((id, it) => (name_key(it.name), id))),
-    programs: Map.of_pairs(records.programs.map((id, it) => (name_key(it.name), id))),
-  }
-
+  var names = Names(records)
   names.add_computers(edit records, with_sole_users(without_placeholders(records, lines)))
 
   // New editions are placed in the order of their names, and not of their lines.
@@ -109,12 +104,31 @@ spec fn keeps_computers(before: Records, after: Records) -> Bool {
   }
 }
 
+// Gives each computer the user that its lines state, who is added if new.
+pub fn match_users(edit records: Records, lines: [Line]) {
+  stated = stated_users(records, lines)
+  var names = Names(records)
+  for id in records.computers.keys() {
+    name = stated.get(name_key(records.computers[id].name)) else continue
+    user: PersonId? = if name.is_empty() { none } else { names.person(edit records, name) }
+    records.computers[id].user = user
+  }
+}
+
 // Each method finds a record by its name, or else adds it.
 type Names {
   people: Map<Text, PersonId>,
   computers: Map<Text, ComputerId>,
   programs: Map<Text, ProgramId>,
   editions: Map<ProgramId, Map<Text, EditionId>> = Map(),
+}
+
+fn Names.new(records: Records) -> Names {
+  Names {
+    people: Map.of_pairs(records.people.map((id, it) => (name_key(it.name), id))),
+    computers: Map.of_pairs(records.computers.map((id, it) => (name_key(it.name), id))),
+    programs: Map.of_pairs(records.programs.map((id, it) => (name_key(it.name), id))),
+  }
 }
 
 fn Names.person(edit self, edit records: Records, name: Str) -> PersonId {

@@ -3,8 +3,10 @@ import unicode { name_key }
 import ./inventory { Line }
 import ./records { Records }
 
+const shared_name = "Shared"
+
 const placeholder_names: List<Text> = [
-  "Shared", "Administrator", "Admin", "Guest", "None", "N/A", "-",
+  shared_name, "Administrator", "Admin", "Guest", "None", "N/A", "-",
 ]
 
 // The names that mean no user. One that a person already has still means that person.
@@ -81,6 +83,20 @@ fn keys_with_several_users(lines: [Line]) -> Set<Text> {
   }
 
   shared
+}
+
+// For an update, the user that the lines give each computer, by its name's key. That's blank for a
+// shared one, and a computer that keeps its user is left out.
+pub fn stated_users(records: Records, lines: [Line]) -> Map<Text, Text> {
+  var users = Map<Text, Text>()
+  for line in lines {
+    if name_key(line.user) == name_key(shared_name) { users[name_key(line.computer)] = "" }
+  }
+
+  // A person's name outranks Shared, even if it's Shared. The first line gives its spelling.
+  naming = without_placeholders(records, lines).filter(line => not line.user.is_empty())
+  for line in reverse with_sole_users(naming) { users[name_key(line.computer)] = line.user }
+  users
 }
 
 // The new computers that will be shared because their lines name several people.

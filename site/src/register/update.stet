@@ -1,6 +1,6 @@
 // Brings the records into line with a new inventory.
 import unicode { name_key }
-import ./inventory { Line, add_inventory }
+import ./inventory { Line, add_inventory, match_users }
 import ./records { ComputerId, Installation, InstallationId, ProgramId, Records }
 
 pub data Update { lines: List<Line> }
@@ -38,6 +38,7 @@ pub fn Update.apply(self, edit records: Records) {
   add_inventory(edit records, @lines)
   coming = records.installations.filter((id, _) => Int(id) > last_id)
   replace_installations(edit records.installations, going, coming)
+  match_users(edit records, @lines)
 }
 
 type Installations = Map<InstallationId, Installation>

@@ -1,5 +1,6 @@
 import ./inventory { read_inventory }
-import ./office { draw, draw_2020, draw_2024, flex, lobby, on_bo_desk, on_lobby }
+import ./office { bo, draw, draw_2020, draw_2024, flex, lobby, on_bo_desk, on_lobby }
+import ./records { Person }
 import ./register { Register }
 
 fn small_office() -> Register { Register(office.small_office()) }
@@ -61,4 +62,36 @@ test "an edition changes beside one that stays, however its lines are spelled or
   expect after.records.installations.keys() == before.records.installations.keys()
   expect after.records.describe(on_lobby) == "Draw 2016 on Lobby"
   expect after.records.pins == before.records.pins
+}
+
+// Each computer's user, which is empty if it's shared.
+fn users(register: Register) -> List<Text> {
+  register.records.computers.map((_, it) => Text(register.records.person_name(it.user)))
+}
+
+fn people(register: Register) -> List<Text> { register.records.people.map((_, it) => it.name) }
+
+test "a computer goes to its one user, is shared by several, and is kept from Admin but not Shared" {
+  (cell, ann_desk_user) = each(("Admin", "Ann"), ("shared", ""))
+  after = updated(small_office(), [
+    "Ann-laptop,Cy,Draw,2024",
+    "Bo-desk,Ann,Draw,2024",
+    "Bo-desk,Bo,Draw,2024",
+    "Ann-desk,{cell},Draw,2020",
+  ])
+  expect users(after) == [ann_desk_user, "Cy", "", ""]
+  expect people(after) == ["Ann", "Bo", "Cy"] and shortfall(after) == 1
+}
+
+test "Shared isn't a second person, and nobody is added for a computer that several use" {
+  after = updated(small_office(), [
+    "Lobby,Shared,,", "Lobby,bo,,", "Lobby,SHARED,,", "Bo-desk,Cy,,", "Bo-desk,Di,,", "Ann-desk,,,",
+  ])
+  expect users(after) == ["Ann", "Ann", "", "Bo"] and people(after) == ["Ann", "Bo"]
+}
+
+test "a person who is already called Shared keeps and gets computers" {
+  before = small_office().after(:save_person(bo, Person { name: "Shared" }))
+  after = updated(before, ["Bo-desk,Shared,,", "Ann-desk,shared,,"])
+  expect users(after) == ["Shared", "Ann", "Shared", ""]
 }
