@@ -3,7 +3,8 @@ import unicode { name_key }
 import ./inventory { Line, add_inventory, match_users }
 import ./records { ComputerId, Installation, InstallationId, ProgramId, Records }
 
-pub data Update { lines: List<Line> }
+// `ticked` has the missing computers that the manager chose to remove.
+pub data Update { lines: List<Line>, ticked: Set<ComputerId> = Set() }
 
 // What an inventory's lines name, by each name's key.
 pub type Scan { computers: Set<Text>, programs: Set<Text>, listed: Set<(Text, Text, Text)> }
@@ -21,6 +22,11 @@ pub fn Scan.new(lines: [Line]) -> Scan {
   }
 }
 
+// The computers that weren't scanned.
+pub fn Scan.missing(self, records: Records) -> List<ComputerId> {
+  records.computers.filter((_, it) => not @computers.has(name_key(it.name))).keys()
+}
+
 // Whether it's of a reported program, on a scanned computer, and no line lists it.
 fn Scan.contradicts(self, records: Records, installation: Installation) -> Bool {
   computer = name_key(records.computers[installation.computer].name)
@@ -34,11 +40,14 @@ fn Scan.contradicts(self, records: Records, installation: Installation) -> Bool 
 pub fn Update.apply(self, edit records: Records) {
   scan = Scan(@lines)
   going = records.installations.filter((_, it) => scan.contradicts(records, it))
+  retired = Set.of(scan.missing(records).filter(id => @ticked.has(id)))
   last_id = records.last_id
   add_inventory(edit records, @lines)
   coming = records.installations.filter((id, _) => Int(id) > last_id)
   replace_installations(edit records.installations, going, coming)
   match_users(edit records, @lines)
+  records.installations.retain((_, it) => not retired.has(it.computer))
+  records.computers.retain((id, _) => not retired.has(id))
 }
 
 type Installations = Map<InstallationId, Installation>

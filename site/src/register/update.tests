@@ -1,5 +1,7 @@
 import ./inventory { read_inventory }
-import ./office { bo, draw, draw_2020, draw_2024, flex, lobby, on_bo_desk, on_lobby }
+import ./office {
+  ann_desk, ann_laptop, bo, bo_desk, draw, draw_2020, draw_2024, flex, lobby, on_bo_desk, on_lobby,
+}
 import ./records { Person }
 import ./register { Register }
 
@@ -9,8 +11,8 @@ fn lines_of(rows: [Text]) -> List<Line> {
   read_inventory("Computer,User,Program,Edition\n{rows.join("\n")}")
 }
 
-fn updated(register: Register, rows: [Text]) -> Register {
-  register.after(:update(Update { lines: lines_of(rows) }))
+fn updated(register: Register, rows: [Text], ticked: [ComputerId] = []) -> Register {
+  register.after(:update(Update { lines: lines_of(rows), ticked: Set.of(ticked) }))
 }
 
 fn installed(register: Register) -> List<Text> {
@@ -94,4 +96,26 @@ test "a person who is already called Shared keeps and gets computers" {
   before = small_office().after(:save_person(bo, Person { name: "Shared" }))
   after = updated(before, ["Bo-desk,Shared,,", "Ann-desk,shared,,"])
   expect users(after) == ["Shared", "Ann", "Shared", ""]
+}
+
+fn computers(register: Register) -> List<Text> {
+  register.records.computers.map((_, it) => it.name)
+}
+
+test "a missing computer is kept, unless it's ticked for removal with its installations" {
+  rows: List<Text> = ["Ann-desk,Ann,Draw,2020", "Ann-laptop,Ann,Draw,2024", "Bo-new,Bo,Draw,2024"]
+  expect Scan(lines_of(rows)).missing(office.small_office()) == [bo_desk, lobby]
+  kept = updated(small_office(), rows)
+  expect (kept.records.computers.size, kept.records.installations.size, shortfall(kept))
+    == (5, 5, 1)
+
+  after = updated(small_office(), rows, ticked: [bo_desk])
+  expect computers(after) == ["Ann-desk", "Ann-laptop", "Lobby", "Bo-new"]
+  expect (after.records.installations.size, shortfall(after)) == (4, 0)
+}
+
+test "a tick never removes a computer that was scanned" {
+  after = updated(small_office(), ["lobby,,,"], ticked: [ann_desk, ann_laptop, bo_desk, lobby])
+  expect computers(after) == ["Lobby"] and installed(after) == ["Draw 2020 on Lobby"]
+  expect people(after) == ["Ann", "Bo"]
 }
