@@ -1,10 +1,13 @@
 // Brings the records into line with a new inventory.
 import unicode { name_key }
 import ./inventory { Line, add_inventory, match_users }
-import ./records { ComputerId, Installation, InstallationId, ProgramId, Records }
+import ./records { ComputerId, Installation, InstallationId, ProgramId, PurchaseId, Records }
 
-// `ticked` has the missing computers that the manager chose to remove.
-pub data Update { lines: List<Line>, ticked: Set<ComputerId> = Set() }
+// `ticked` has the missing computers that the manager chose to remove, and `released` the pins that
+// she agreed to lose.
+pub data Update { lines: List<Line>, ticked: Set<ComputerId> = Set(), released: Pins = Map() }
+
+pub type Pins = Map<InstallationId, PurchaseId>
 
 // What an inventory's lines name, by each name's key.
 pub type Scan { computers: Set<Text>, programs: Set<Text>, listed: Set<(Text, Text, Text)> }
@@ -37,6 +40,7 @@ fn Scan.contradicts(self, records: Records, installation: Installation) -> Bool 
     and not @listed.has((computer, program, edition))
 }
 
+// It ends only the released pins, so a register refuses the result if any other no longer fits.
 pub fn Update.apply(self, edit records: Records) {
   scan = Scan(@lines)
   going = records.installations.filter((_, it) => scan.contradicts(records, it))
@@ -48,6 +52,7 @@ pub fn Update.apply(self, edit records: Records) {
   match_users(edit records, @lines)
   records.installations.retain((_, it) => not retired.has(it.computer))
   records.computers.retain((id, _) => not retired.has(id))
+  records.pins.retain((id, purchase) => @released.get(id) != purchase)
 }
 
 type Installations = Map<InstallationId, Installation>
