@@ -4,8 +4,15 @@ import ../register/coverage { Coverage }
 import ../register/impact { installations }
 import ../register/inventory { Line, read_inventory }
 import ../register/inventory_users { placeholders_in, with_other_users, with_several_users }
+import ../register/records { Records }
 import ../store
 import ./form_dialog { FormDialog, ShortfallChange }
+import ./update_preview { UpdatePreview, update_draft }
+
+table Mode | label: Str        | submit: Str       | done: Str {
+  add      | "Add only"        | "Add to register" | "Inventory imported."
+  update   | "Update to match" | "Update register" | "Register updated."
+}
 
 type Reading = blank | lines(List<Line>) | unreadable(Text)
 
@@ -15,11 +22,14 @@ fn reading_of(text: Str) -> Reading {
 }
 
 pub view ImportForm(on.close) {
+  var mode = Mode.add
   var text = ""
   var is_not_text = false
   live reading = reading_of(@text)
-  live change: Change? = if @reading is :lines(lines) { :add_inventory(lines) } else { none }
-  live after = store.preview(try @change)
+  live lines: List<Line>? = if @reading is :lines(read) { read } else { none }
+  live addition: Change? = if @mode == :add { :add_inventory(try @lines) } else { none }
+  live after = store.preview(try @addition)
+  live draft = update_draft(if @mode == :update { @lines } else { none })
 
   action open(files: List<File>) {
     restart if running
@@ -31,9 +41,9 @@ pub view ImportForm(on.close) {
 
   <FormDialog
     title="Import an inventory"
-    change={@change}
-    done="Inventory imported."
-    submit="Add to register"
+    change={if @mode == :add { @addition } else { @draft.change }}
+    done={@mode.done}
+    submit={@mode.submit}
     on.close={on.close()}
   >
     <uploads.DropZone class="stack" on.files={open(value)}>
@@ -57,12 +67,26 @@ pub view ImportForm(on.close) {
         </uploads.FileButton>
       </div>
     </uploads.DropZone>
+    <fieldset class="modes" aria-label="What to do with it">
+      for choice in Mode.all {
+        <label>
+          <input type="radio" name="mode" checked={@mode == choice} on.change={@mode = choice}/>
+          {choice.label}
+        </label>
+      }
+    </fieldset>
     match @reading {
       :blank => if @is_not_text {
         <p class="alert danger">"Save that file as CSV in UTF-8 first."</p>
       }
       :unreadable(reason) => <p class="alert danger">{reason}</p>
-      :lines(lines) => if @after is some(after) { <Preview lines={lines} after={after}/> }
+      :lines(read) => if @after is some(after) {
+        <Preview lines={read} after={after}/>
+      } else if @draft.after is some(after) {
+        <UpdatePreview draft={@draft} after={after}>
+          <ReadingNotes lines={read} then={after.records}/>
+        </UpdatePreview>
+      }
     }
   </FormDialog>
 }
@@ -72,26 +96,33 @@ view Preview(lines: [Line], after: Coverage) {
   people = (then.people.size - now.people.size).with_noun("person", "people")
   computers = (then.computers.size - now.computers.size).with_noun("computer", "computers")
   added = installations(then.installations.size - now.installations.size)
-  placeholders = placeholders_in(now, lines).map(name => "“{name}”")
-  shared = with_several_users(now, lines)
   disputed = with_other_users(now, lines)
 
   <ul class="additions">
     <li>"Adds {people}, {computers} and {added}. Nothing is removed."</li>
-    if not placeholders.is_empty() {
-      verb = if placeholders.size == 1 { "was" } else { "were" }
-      <li>"{placeholders.join(", ")} {verb} read as no user."</li>
-    }
-    if not shared.is_empty() {
-      pronoun = if shared.size == 1 { "it" } else { "each" }
-      <li>"{shared.join(", ")} will be shared, because several people use {pronoun}."</li>
-    }
-    for id, program in then.programs if now.programs.get(id) != program {
-      <li>
-        "{program.name} will have these editions, oldest first: {program.editions.map(it => it.name).join(", ")}."
-      </li>
-    }
+    <ReadingNotes lines={lines} then={then}/>
     if not disputed.is_empty() { <li>"The user of {disputed.join(", ")} isn't changed."</li> }
   </ul>
   <ShortfallChange before={store.coverage.shortfall()} after={after.shortfall()}/>
+}
+
+// How the lines were understood, which both kinds of preview say.
+view ReadingNotes(lines: [Line], then: Records) {
+  now = store.records
+  placeholders = placeholders_in(now, lines).map(name => "“{name}”")
+  shared = with_several_users(now, lines)
+
+  if not placeholders.is_empty() {
+    verb = if placeholders.size == 1 { "was" } else { "were" }
+    <li>"{placeholders.join(", ")} {verb} read as no user."</li>
+  }
+  if not shared.is_empty() {
+    pronoun = if shared.size == 1 { "it" } else { "each" }
+    <li>"{shared.join(", ")} will be shared, because several people use {pronoun}."</li>
+  }
+  for id, program in then.programs if now.programs.get(id) != program {
+    <li>
+      "{program.name} will have these editions, oldest first: {program.editions.map(it => it.name).join(", ")}."
+    </li>
+  }
 }

@@ -1,0 +1,97 @@
+import test_tabs { BrowserTab, css }
+import ../register/office { old_box, on_lobby }
+import ../ui/steps { open_small_office }
+
+with test_tabs
+
+// A file replaces the text at once, where typing would pass through lines that can't be read.
+fn drop(tab: BrowserTab, rows: [Text]) {
+  tab.add_file("scan.csv", "text/csv", "Computer,User,Program,Edition\n{rows.join("\n")}".bytes)
+  tab.drop_files(css(".drop-zone"), ["scan.csv"])
+}
+
+fn start_update(tab: BrowserTab, rows: [Text]) {
+  tab.click("Import")
+  tab.click("Update to match")
+  drop(tab, rows)
+}
+
+fn notes(tab: BrowserTab) -> List<Text> { tab.texts(css(".notes li, .forecast")) }
+
+fn counts(tab: BrowserTab) -> List<Text> { tab.texts(css(".differences .count")) }
+
+// Each row of the table in this part of the preview, with its cells joined by " | ".
+fn rows_in(tab: BrowserTab, part: Str) -> List<Text> {
+  tab.texts(css("{part} tbody :is(td, th)"))
+    .chunks(tab.count(css("{part} thead th")))
+    .list()
+    .map(cells => cells.join(" | "))
+}
+
+fn unfolded(tab: BrowserTab, kind: Kind) -> List<Text> {
+  tab.click(css(".listing-{kind.name} summary"))
+  rows_in(tab, ".listing-{kind.name}")
+}
+
+test "an import only adds, unless the manager chooses to update" {
+  tab = open_small_office("/installations")
+  tab.click("Import")
+  drop(tab, ["Bo-desk,Bo,Draw,2020"])
+  expect tab.is_checked("Add only") and notes(tab) == ["The shortfall goes from 0 to 1."]
+
+  tab.click("Update to match")
+  expect notes(tab) == ["Adds 0 people and 0 computers.", "The shortfall stays at 0."]
+  expect counts(tab) == [
+    "0 installations added",
+    "0 installations removed",
+    "1 installation changing edition",
+    "0 computers changing user",
+  ]
+  expect unfolded(tab, :editions) == ["Bo-desk | Draw 2024 | Draw 2020"]
+  tab.click("Update register")
+  expect steps.last_toast(tab).starts_with("Register updated.")
+  expect steps.rows(tab).size == 4
+    and steps.rows(tab).any(it => it.starts_with("Draw 2020 | Bo-desk"))
+}
+
+test "the preview names just the unreported programs that are on scanned computers" {
+  tab = open_small_office("/installations")
+  tab.click("Import")
+  drop(tab, ["Lobby,,Write,9", "Ann-desk,,Paint,1"])
+  tab.click("Add to register")
+  start_update(tab, ["Lobby,,,", "Bo-desk,Bo,Draw,2024"])
+  expect notes(tab) == [
+    "Adds 0 people and 0 computers.",
+    "Left alone, because no line reports them: Write.",
+    "The shortfall stays at 2.",
+  ]
+  expect unfolded(tab, :removed) == ["Lobby | Draw 2020"]
+}
+
+test "the preview lists each change of user, and whoever is left with no computer" {
+  tab = open_small_office("/installations")
+  rows: List<Text> = ["Ann-laptop,Cy,Draw,2024", "Bo-desk,Ann,Draw,2024", "Bo-desk,Bo,Draw,2024"]
+  start_update(tab, rows + ["Ann-desk,Admin,Draw,2020"])
+  expect notes(tab) == [
+    "Adds 1 person and 0 computers.",
+    "“Admin” was read as no user.",
+    "Left with no computer, but kept in People: Bo.",
+    "The shortfall goes from 0 to 1.",
+  ]
+  expect counts(tab)[3] == "2 computers changing user"
+  expect unfolded(tab, :users) == ["Ann-laptop | Ann | Cy", "Bo-desk | Bo | Shared"]
+
+  drop(tab, rows + ["Ann-desk,shared,Draw,2020"])
+  expect notes(tab)[2..]
+    == ["Left with no computer, but kept in People: Ann, Bo.", "The shortfall goes from 0 to 1."]
+  expect rows_in(tab, ".listing-users")[0] == "Ann-desk | Ann | Shared"
+}
+
+test "an update from the page's own export has nothing to apply" {
+  tab = open_small_office("/installations", [:pin(on_lobby, old_box)])
+  tab.click("Export CSV")
+  start_update(tab, [])
+  tab.type(css("textarea"), tab.downloads()[0].text())
+  expect notes(tab) == ["Nothing would change.", "The shortfall stays at 0."]
+  expect tab.is_disabled("Update register")
+}
