@@ -3,3 +3,5 @@
 .differences { border-top: 1px solid var(--border); }
 .differences > p { margin: 0; padding-block: 0.625rem; border-bottom: 1px solid var(--border); }
 .rows { max-height: 16rem; }
+section { display: grid; grid-template-columns: minmax(0, 1fr); gap: 0.5rem; }
+section > :is(h3, p) { margin: 0; }

@@ -1,18 +1,55 @@
 // What Update to match would do, and what the manager has to decide about it.
-import extra/data_table { Column, Query, column }
+import fields
+import extra/data_table { Column, column }
 import ../register/changes { Change }
 import ../register/coverage { Coverage }
-import ../register/differences { Difference, Differences, left_without_computers }
+import ../register/differences { Difference, Differences, left_without_computers, user_name }
 import ../register/impact { installations }
 import ../register/inventory { Line }
+import ../register/records { ComputerId }
 import ../register/update { Scan, Update }
 import ../store
 import ./form_dialog { ShortfallChange }
 
+pub data MissingRow { id: Int, name: Text, user: Text, installed: Int = 0 }
+
+pub MissingRow is fields.Fields
+
+fn missing_rows(scan: Scan) -> List<MissingRow> {
+  var rows = Map<ComputerId, MissingRow>()
+  for id in scan.missing(store.records) {
+    computer = store.records.computers[id]
+    rows[id] = MissingRow {
+      id: Int(id),
+      name: computer.name,
+      user: user_name(store.records, computer),
+    }
+  }
+
+  for _, installation in store.records.installations {
+    if edit rows.get(installation.computer) is some(row) { row.installed += 1 }
+  }
+
+  rows.values()
+}
+
 // `lines` is none while there's no inventory to update from.
 pub helper update_draft(lines: List<Line>?) {
   live scan: Scan? = Scan(try lines)
-  live proposed: Change? = :update(Update { lines: try lines })
+
+  // With the name in a row's id, a tick can't pass to a computer that another tab puts in its
+  // place.
+  pub live missing = data_table.table(
+    @scan.map(it => missing_rows(it)),
+    row => "{row.id} {row.name}",
+    [wrapping("name", "Computer"), wrapping("user", "User"), column("installed", "Installed")],
+    default_sort: "name",
+    is_paged: false,
+    selectable: true,
+  )
+
+  pub live ticked = Set.of(@missing.selected_rows().map(row => ComputerId(row.id)))
+  live proposed: Change? = :update(Update { lines: try lines, ticked: @ticked })
 
   pub live unreported = @scan?.unreported(store.records) else []
   pub live after = store.preview(try @proposed)
@@ -49,6 +86,7 @@ pub view UpdatePreview(draft: update_draft, after: Coverage, children: view()) {
       <Listing kind={:users} rows={@found.users}/>
     </div>
   }
+  if not draft.missing.records.is_empty() { <MissingComputers table={draft.missing}/> }
   <ShortfallChange before={store.coverage.shortfall()} after={after.shortfall()}/>
 }
 
@@ -95,4 +133,21 @@ view Listing(kind: Kind, rows: List<Difference>) {
       <data_table.Table table={@table} label={@title} cards={false} class="rows"/>
     </details>
   }
+}
+
+view MissingComputers(table: data_table.table<MissingRow>) {
+  live ticked = table.selected_rows().size
+
+  <section class="missing">
+    <h3>"{computers(table.records.size)} missing from the inventory"</h3>
+    <p class="muted">
+      "Each is kept, since it may only have been switched off. Tick one to remove it, with its installations."
+    </p>
+    <data_table.Table table={table} label="Missing computers" cards={false} class="rows"/>
+    <div class="row">
+      <button type="button" class="small" on.click={table.select_all()}>"Tick all"</button>
+      <button type="button" class="small" on.click={table.clear_selection()}>"Tick none"</button>
+      <span class="end" role="status">"{computers(@ticked)} to remove"</span>
+    </div>
+  </section>
 }

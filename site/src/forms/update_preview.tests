@@ -1,5 +1,7 @@
+import json
 import test_tabs { BrowserTab, css }
 import ../register/office { old_box, on_lobby }
+import ../register/register { Register }
 import ../ui/steps { open_small_office }
 
 with test_tabs
@@ -33,6 +35,8 @@ fn unfolded(tab: BrowserTab, kind: Kind) -> List<Text> {
   rows_in(tab, ".listing-{kind.name}")
 }
 
+fn missing(tab: BrowserTab) -> List<Text> { tab.texts(css(".missing tbody tr > :nth-child(2)")) }
+
 test "an import only adds, unless the manager chooses to update" {
   tab = open_small_office("/installations")
   tab.click("Import")
@@ -48,6 +52,7 @@ test "an import only adds, unless the manager chooses to update" {
     "0 computers changing user",
   ]
   expect unfolded(tab, :editions) == ["Bo-desk | Draw 2024 | Draw 2020"]
+  expect missing(tab) == ["Ann-desk", "Ann-laptop", "Lobby"]
   tab.click("Update register")
   expect steps.last_toast(tab).starts_with("Register updated.")
   expect steps.rows(tab).size == 4
@@ -93,5 +98,51 @@ test "an update from the page's own export has nothing to apply" {
   start_update(tab, [])
   tab.type(css("textarea"), tab.downloads()[0].text())
   expect notes(tab) == ["Nothing would change.", "The shortfall stays at 0."]
+  expect tab.is_disabled("Update register") and tab.count(css(".missing")) == 0
+}
+
+test "the preview follows the ticks, and one Undo takes back the whole update" {
+  tab = open_small_office("/installations")
+  before = steps.rows(tab)
+  start_update(tab, ["Ann-desk,Ann,Draw,2020", "Ann-laptop,Ann,Draw,2024", "Bo-new,Bo,Draw,2024"])
+  expect rows_in(tab, ".missing") == [" | Bo-desk | Bo | 1", " | Lobby | Shared | 1"]
+  expect notes(tab) == ["Adds 0 people and 1 computer.", "The shortfall goes from 0 to 1."]
+  expect unfolded(tab, :added) == ["Bo-new | Draw 2024"]
+
+  tab.click("Select Bo-desk")
+  expect notes(tab) == ["Adds 0 people and 1 computer.", "The shortfall stays at 0."]
+  expect unfolded(tab, :removed) == ["Bo-desk | Draw 2024"]
+    and tab.is_visible("1 computer to remove")
+  tab.click("Update register")
+  expect steps.rows(tab) == [
+    "Draw 2020 | Ann-desk | Ann | Named", "Draw 2020 | Lobby | Shared | Old",
+    "Draw 2024 | Ann-laptop | Ann | Named", "Draw 2024 | Bo-new | Bo | Flex",
+  ]
+
+  tab.click("Undo")
+  expect steps.rows(tab) == before and tab.is_disabled("Undo")
+  expect tab.stored(:unsent, "register") == json.encode(Register(office.small_office()))
+}
+
+test "ticking all is a change by itself, and doesn't tick a computer that goes missing later" {
+  tab = open_small_office("/installations")
+  start_update(tab, ["Ann-desk,,,", "Lobby,,,"])
+  expect notes(tab)[0] == "Nothing would change." and tab.is_disabled("Update register")
+  tab.click("Tick all")
+  expect notes(tab).has("Left with no computer, but kept in People: Bo.")
+  expect tab.is_visible("2 computers to remove") and tab.is_enabled("Update register")
+
+  drop(tab, ["Ann-desk,,,", "Bo-desk,,,"])
+  expect missing(tab) == ["Ann-laptop", "Lobby"] and tab.is_visible("1 computer to remove")
+  tab.click("Tick none")
   expect tab.is_disabled("Update register")
+}
+
+test "a tick doesn't pass to a computer that another tab has put in its place" {
+  tab = open_small_office("/installations")
+  start_update(tab, ["Ann-desk,,,"])
+  tab.click("Select Lobby")
+  other = json.encode(Register(office.small_office())).replace(`"Lobby"`, `"Vault"`)
+  tab.store(:unsent, "register", other)
+  expect missing(tab).has("Vault") and tab.is_disabled("Update register")
 }

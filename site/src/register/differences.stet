@@ -29,7 +29,12 @@ pub fn Differences.new(before: Records, after: Records) -> Differences {
 
   for id, was in before.computers {
     if after.computers.get(id) is some(now) and now.user != was.user {
-      found.users.push(Difference { id: Int(id), computer: was.name, was: user(before, was), now: user(after, now) })
+      found.users.push(Difference {
+        id: Int(id),
+        computer: was.name,
+        was: user_name(before, was),
+        now: user_name(after, now),
+      })
     }
   }
 
@@ -50,7 +55,7 @@ fn title(records: Records, id: InstallationId) -> Text {
   records.title((records.installations.get(id) else return "").software)
 }
 
-fn user(records: Records, computer: Computer) -> Text {
+pub fn user_name(records: Records, computer: Computer) -> Text {
   if computer.user is none { "Shared" } else { records.person_name(computer.user) }
 }
 

@@ -6,7 +6,13 @@ import ./records { Records }
 const shared_name = "Shared"
 
 const placeholder_names: List<Text> = [
-  shared_name, "Administrator", "Admin", "Guest", "None", "N/A", "-",
+  shared_name,
+  "Administrator",
+  "Admin",
+  "Guest",
+  "None",
+  "N/A",
+  "-",
 ]
 
 // The names that mean no user. One that a person already has still means that person.

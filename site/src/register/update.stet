@@ -33,8 +33,14 @@ pub fn Scan.missing(self, records: Records) -> List<ComputerId> {
 // The names of the programs that are on scanned computers, and that no line reports.
 pub fn Scan.unreported(self, records: Records) -> List<Text> {
   missing = Set.of(@missing(records))
-  found = Set.of(records.installations.filter((_, it) => not missing.has(it.computer)).map((_, it) => it.software.program))
-  records.programs.filter((id, it) => found.has(id) and not @programs.has(name_key(it.name))).map((_, it) => it.name)
+  found = Set.of(
+    records.installations
+      .filter((_, it) => not missing.has(it.computer))
+      .map((_, it) => it.software.program)
+  )
+  records.programs
+    .filter((id, it) => found.has(id) and not @programs.has(name_key(it.name)))
+    .map((_, it) => it.name)
 }
 
 // Whether it's of a reported program, on a scanned computer, and no line lists it.
