@@ -6,8 +6,9 @@ import ../register/coverage { Coverage }
 import ../register/differences { Difference, Differences, left_without_computers, user_name }
 import ../register/impact { installations }
 import ../register/inventory { Line }
-import ../register/records { ComputerId }
-import ../register/update { Scan, Update }
+import ../register/records { ComputerId, InstallationId, Records }
+import ../register/update { Pins, Scan, Update }
+import ../register/update_pins { EndedPin, EndedPins, pins_ended_by }
 import ../store
 import ./form_dialog { ShortfallChange }
 
@@ -35,6 +36,9 @@ fn missing_rows(scan: Scan) -> List<MissingRow> {
 
 // `lines` is none while there's no inventory to update from.
 pub helper update_draft(lines: List<Line>?) {
+  // The pins themselves are kept, so that her agreement doesn't cover others that turn up later.
+  var agreed = Pins()
+
   live scan: Scan? = Scan(try lines)
 
   // With the name in a row's id, a tick can't pass to a computer that another tab puts in its
@@ -49,12 +53,27 @@ pub helper update_draft(lines: List<Line>?) {
   )
 
   pub live ticked = Set.of(@missing.selected_rows().map(row => ComputerId(row.id)))
-  live proposed: Change? = :update(Update { lines: try lines, ticked: @ticked })
+  live update: Update? = Update { lines: try lines, ticked: @ticked }
+  pub live ended = @update.map(it => pins_ended_by(it, store.current)) else EndedPins()
+  live released = Map.of_pairs(@ended.map((id, pin) => (id, pin.purchase)))
+  pub live has_agreed = @released.all((id, purchase) => @agreed.get(id) == purchase)
+  live proposed: Change? = :update(Update { ..try @update, released: @released })
 
   pub live unreported = @scan?.unreported(store.records) else []
   pub live after = store.preview(try @proposed)
   pub live changes_nothing = @after?.records == store.records
-  pub live change: Change? = if @changes_nothing { none } else { @proposed }
+  pub live change: Change? = if @has_agreed and not @changes_nothing { @proposed } else { none }
+
+  pub fn agree(is_agreed: Bool) {
+    @agreed = if is_agreed { @released } else { Pins() }
+  }
+
+  // Without this, a pin could leave the list and join it again, and still count as agreed.
+  task forget_outdated_agreement {
+    restart on @released
+
+    agree(@has_agreed)
+  }
 }
 
 // `children` has more notes, as items of a list.
@@ -87,6 +106,7 @@ pub view UpdatePreview(draft: update_draft, after: Coverage, children: view()) {
     </div>
   }
   if not draft.missing.records.is_empty() { <MissingComputers table={draft.missing}/> }
+  if not draft.ended.is_empty() { <EndingPins draft={draft} after={after.records}/> }
   <ShortfallChange before={store.coverage.shortfall()} after={after.shortfall()}/>
 }
 
@@ -149,5 +169,46 @@ view MissingComputers(table: data_table.table<MissingRow>) {
       <button type="button" class="small" on.click={table.clear_selection()}>"Tick none"</button>
       <span class="end" role="status">"{computers(@ticked)} to remove"</span>
     </div>
+  </section>
+}
+
+pub data PinRow { id: Int, installation: Text, purchase: Text, reason: Text }
+
+pub PinRow is fields.Fields
+
+fn pin_row(id: InstallationId, pin: EndedPin, after: Records) -> PinRow {
+  bought = store.records.purchases[pin.purchase]
+  reason: Text = match pin.reason {
+    :installation_goes => "Its installation goes."
+    :edition_not_covered =>
+      "{bought.name} can't cover {after.edition_name(after.installations[id].software)}."
+    :computer_shared => "{bought.name} is per person, and the computer becomes shared."
+    :too_few_seats(needed) =>
+      "The pins to {bought.name} would need {needed} seats, and it has {bought.seats}."
+  }
+
+  PinRow { id: Int(id), installation: store.records.describe(id), purchase: bought.name, reason }
+}
+
+view EndingPins(draft: update_draft, after: Records) {
+  live rows = draft.ended.map((id, pin) => pin_row(id, pin, after))
+  live table = data_table.table(
+    @rows,
+    row => "{row.id}",
+    [
+      wrapping("installation", "Installation"), wrapping("purchase", "Pinned to"),
+      wrapping("reason", "Why"),
+    ],
+    default_sort: "installation",
+    is_paged: false,
+  )
+
+  <section class="ending">
+    <h3>"{@rows.size.with_noun("pin", "pins")} would end"</h3>
+    <data_table.Table table={@table} label="Pins that would end" cards={false} class="rows"/>
+    <label>
+      <input type="checkbox" checked={draft.has_agreed} on.change={draft.agree(checked)}/>
+      if @rows.size == 1 { "I agree to lose this pin" } else { "I agree to lose these pins" }
+    </label>
   </section>
 }

@@ -1,6 +1,6 @@
 import json
 import test_tabs { BrowserTab, css }
-import ../register/office { old_box, on_lobby }
+import ../register/office { flex, named, old_box, on_ann_desk, on_ann_laptop, on_bo_desk, on_lobby }
 import ../register/register { Register }
 import ../ui/steps { open_small_office }
 
@@ -145,4 +145,65 @@ test "a tick doesn't pass to a computer that another tab has put in its place" {
   other = json.encode(Register(office.small_office())).replace(`"Lobby"`, `"Vault"`)
   tab.store(:unsent, "register", other)
   expect missing(tab).has("Vault") and tab.is_disabled("Update register")
+}
+
+test "an update that ends a pin waits for her agreement, and keeps the other pins" {
+  tab = open_small_office("/installations?filter=status:pinned", [
+    :pin(on_lobby, old_box),
+    :pin(on_bo_desk, flex),
+  ])
+  start_update(tab, ["Lobby,,Draw,2024", "Bo-desk,Bo,Draw,2020"])
+  expect counts(tab)[2] == "2 installations changing edition"
+  expect rows_in(tab, ".ending") == ["Draw 2020 on Lobby | Old | Old can't cover 2024."]
+  expect notes(tab).last() == "The shortfall goes from 0 to 1."
+    and tab.is_disabled("Update register")
+  tab.click("I agree to lose this pin")
+  tab.click("Update register")
+  expect steps.rows(tab) == ["Draw 2020 | Bo-desk | Bo | Flex"]
+}
+
+test "the preview gives each pin's reason" {
+  tab = open_small_office("/installations", [
+    :pin(on_ann_desk, named),
+    :pin(on_ann_laptop, named),
+    :pin(on_bo_desk, flex),
+  ])
+  start_update(tab, ["Ann-laptop,Bo,Draw,2024"])
+  expect rows_in(tab, ".ending")
+    == ["Draw 2024 on Ann-laptop | Named | The pins to Named would need 2 seats, and it has 1."]
+
+  drop(tab, ["Ann-desk,Shared,Draw,2020", "Bo-desk,Bo,Draw,2016", "Bo-desk,Bo,Draw,2020"])
+  expect rows_in(tab, ".ending") == [
+    "Draw 2020 on Ann-desk | Named | Named is per person, and the computer becomes shared.",
+    "Draw 2024 on Bo-desk | Flex | Its installation goes.",
+  ]
+  expect counts(tab)[..3]
+    == ["2 installations added", "1 installation removed", "0 installations changing edition"]
+}
+
+test "she has to agree again whenever a pin joins the list, but not when one leaves it" {
+  tab = open_small_office("/installations", [:pin(on_lobby, old_box), :pin(on_bo_desk, flex)])
+  start_update(tab, ["Lobby,,Draw,2024"])
+  tab.click("I agree to lose this pin")
+  for _ in 0..2 {
+    tab.click("Select Bo-desk")
+    expect not tab.is_checked("I agree to lose these pins") and tab.is_disabled("Update register")
+    tab.click("I agree to lose these pins")
+    tab.click("Select Bo-desk")
+    expect tab.is_checked("I agree to lose this pin") and tab.is_enabled("Update register")
+  }
+
+  tab.click("I agree to lose this pin")
+  expect tab.is_disabled("Update register")
+}
+
+test "her agreement doesn't cover a pin that another tab makes or moves" {
+  change = each(Change.pin(on_bo_desk, flex), Change.pin(on_lobby, flex))
+  tab = open_small_office("/installations", [:pin(on_lobby, old_box)])
+  start_update(tab, ["Lobby,,,", "Bo-desk,,,", "Ann-desk,,Draw,2020"])
+  tab.click("I agree to lose this pin")
+  other = Register(office.small_office()).after(:pin(on_lobby, old_box)).after(change)
+  tab.store(:unsent, "register", json.encode(other))
+  expect rows_in(tab, ".ending").any(it => it.contains("Flex"))
+    and tab.is_disabled("Update register")
 }

@@ -92,7 +92,9 @@ fn ended_by_model(records: Records, after: Office) -> Map<InstallationId, Reason
     holders = Set.of(kept.map((_, computer) => after.users[computer]))
     if bought.basis == :per_machine or holders.size <= bought.seats { continue }
     for id, computer in kept {
-      if after.users[computer] != before.users[computer] { ended[id] = :too_few_seats }
+      if after.users[computer] != before.users[computer] {
+        ended[id] = :too_few_seats(holders.size)
+      }
     }
   }
 
@@ -203,5 +205,10 @@ test "an update does what the model does, and a second from the same lines does 
 test "the drawn updates end pins for every reason" {
   var dice = random.new(1), seen = Set<Reason>()
   for _ in 0..100 { seen.extend(check_an_update(edit dice)) }
-  expect seen == Set.of(Reason.all)
+  expect seen.has_all(Set.of([
+    Reason.installation_goes,
+    :edition_not_covered,
+    :computer_shared,
+    :too_few_seats(2),
+  ]))
 }

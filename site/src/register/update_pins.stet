@@ -4,7 +4,11 @@ import ./records { InstallationId, PersonId, PurchaseId, Records }
 import ./register { Register }
 import ./update { Update }
 
-pub type Reason = installation_goes | edition_not_covered | computer_shared | too_few_seats
+pub type Reason =
+  | installation_goes
+  | edition_not_covered
+  | computer_shared
+  | too_few_seats(needed: Int)
 
 pub data EndedPin { purchase: PurchaseId, reason: Reason }
 
@@ -29,8 +33,9 @@ fn ended_pins(before: Records, after: Records) -> EndedPins {
   for id, purchase in before.pins {
     if ended.has(id) or user_of(after, id) == user_of(before, id) { continue }
     bought = after.purchases[purchase]
-    if bought.basis == :per_person and holders[purchase].size > bought.seats {
-      ended[id] = EndedPin { purchase, reason: :too_few_seats }
+    needed = holders[purchase].size
+    if bought.basis == :per_person and needed > bought.seats {
+      ended[id] = EndedPin { purchase, reason: :too_few_seats(needed) }
     }
   }
 

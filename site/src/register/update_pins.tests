@@ -44,7 +44,7 @@ test "agreeing to lose one pin doesn't release another on the same installation"
 test "pins that would need too many seats end just where the user changes" {
   before = pinned([(on_ann_desk, named), (on_ann_laptop, named)])
   update = update_from(["Ann-laptop,Bo,Draw,2024"])
-  expect listed(update, before) == [(on_ann_laptop, :too_few_seats)]
+  expect listed(update, before) == [(on_ann_laptop, :too_few_seats(2))]
   after = agreed(update, before)
   expect after.records.pins.keys() == [on_ann_desk] and after.coverage().shortfall() == 1
 }
@@ -69,7 +69,7 @@ test "seats are counted without the pins that end for another reason" {
 test "all of a purchase's handed-on pins end, though one could have stayed" {
   before = pinned([(on_ann_desk, named), (on_ann_laptop, named)])
   expect listed(update_from(["Ann-desk,Bo,,", "Ann-laptop,Cy,,"]), before)
-    == [(on_ann_desk, :too_few_seats), (on_ann_laptop, :too_few_seats)]
+    == [(on_ann_desk, :too_few_seats(2)), (on_ann_laptop, :too_few_seats(2))]
   expect listed(update_from(["Ann-desk,Cy,,", "Ann-laptop,Cy,,"]), before).is_empty()
 }
 
