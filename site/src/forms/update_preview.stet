@@ -12,26 +12,13 @@ import ../register/update_pins { EndedPin, EndedPins, pins_ended_by }
 import ../store
 import ./form_dialog { ShortfallChange }
 
-pub data MissingRow { id: Int, name: Text, user: Text, installed: Int = 0 }
+pub data MissingRow { id: Int, name: Text, user: Text }
 
 pub MissingRow is fields.Fields
 
-fn missing_rows(scan: Scan) -> List<MissingRow> {
-  var rows = Map<ComputerId, MissingRow>()
-  for id in scan.missing(store.records) {
-    computer = store.records.computers[id]
-    rows[id] = MissingRow {
-      id: Int(id),
-      name: computer.name,
-      user: user_name(store.records, computer),
-    }
-  }
-
-  for _, installation in store.records.installations {
-    if edit rows.get(installation.computer) is some(row) { row.installed += 1 }
-  }
-
-  rows.values()
+fn missing_row(id: ComputerId) -> MissingRow {
+  computer = store.records.computers[id]
+  MissingRow { id: Int(id), name: computer.name, user: user_name(store.records, computer) }
 }
 
 // `lines` is none while there's no inventory to update from.
@@ -44,9 +31,9 @@ pub helper update_draft(lines: List<Line>?) {
   // With the name in a row's id, a tick can't pass to a computer that another tab puts in its
   // place.
   pub live missing = data_table.table(
-    @scan.map(it => missing_rows(it)),
+    @scan.map(it => it.missing(store.records).map(id => missing_row(id))),
     row => "{row.id} {row.name}",
-    [wrapping("name", "Computer"), wrapping("user", "User"), column("installed", "Installed")],
+    [wrapping("name", "Computer"), wrapping("user", "User")],
     default_sort: "name",
     is_paged: false,
     selectable: true,
@@ -87,14 +74,16 @@ pub view UpdatePreview(draft: update_draft, after: Coverage, children: view()) {
     if draft.changes_nothing {
       <li>"Nothing would change."</li>
     } else {
-      <li>"Adds {@new_people.with_noun("person", "people")} and {computers(@new_computers)}."</li>
+      <li>"Adds {people(@new_people)} and {computers(@new_computers)}."</li>
     }
     children()
     if not draft.unreported.is_empty() {
       <li>"Left alone, because no line reports them: {draft.unreported.join(", ")}."</li>
     }
     if not @left_without.is_empty() {
-      <li>"Left with no computer, but kept in People: {@left_without.join(", ")}."</li>
+      <li>
+        "{people(@left_without.size)} would be left with no computer, and stay in People: {@left_without.join(", ")}."
+      </li>
     }
   </ul>
   if not draft.changes_nothing {
@@ -109,6 +98,8 @@ pub view UpdatePreview(draft: update_draft, after: Coverage, children: view()) {
   if not draft.ended.is_empty() { <EndingPins draft={draft} after={after.records}/> }
   <ShortfallChange before={store.coverage.shortfall()} after={after.shortfall()}/>
 }
+
+fn people(count: Int) -> Text { count.with_noun("person", "people") }
 
 fn computers(count: Int) -> Text { count.with_noun("computer", "computers") }
 

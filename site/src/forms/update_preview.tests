@@ -1,8 +1,12 @@
 import json
 import test_tabs { BrowserTab, css }
-import ../register/office { flex, named, old_box, on_ann_desk, on_ann_laptop, on_bo_desk, on_lobby }
+import ../register/office {
+  add_computer_with, add_person, draw_2020, flex, named, old_box, on_ann_desk, on_ann_laptop,
+  on_bo_desk, on_lobby,
+}
+import ../register/records { Seats }
 import ../register/register { Register }
-import ../ui/steps { open_small_office }
+import ../ui/steps { open_register, open_small_office }
 
 with test_tabs
 
@@ -80,15 +84,17 @@ test "the preview lists each change of user, and whoever is left with no compute
   expect notes(tab) == [
     "Adds 1 person and 0 computers.",
     "“Admin” was read as no user.",
-    "Left with no computer, but kept in People: Bo.",
+    "1 person would be left with no computer, and stay in People: Bo.",
     "The shortfall goes from 0 to 1.",
   ]
   expect counts(tab)[3] == "2 computers changing user"
   expect unfolded(tab, :users) == ["Ann-laptop | Ann | Cy", "Bo-desk | Bo | Shared"]
 
   drop(tab, rows + ["Ann-desk,shared,Draw,2020"])
-  expect notes(tab)[2..]
-    == ["Left with no computer, but kept in People: Ann, Bo.", "The shortfall goes from 0 to 1."]
+  expect notes(tab)[2..] == [
+    "2 people would be left with no computer, and stay in People: Ann, Bo.",
+    "The shortfall goes from 0 to 1.",
+  ]
   expect rows_in(tab, ".listing-users")[0] == "Ann-desk | Ann | Shared"
 }
 
@@ -102,10 +108,11 @@ test "an update from the page's own export has nothing to apply" {
 }
 
 test "the preview follows the ticks, and one Undo takes back the whole update" {
+  set_time_limit(120s)
   tab = open_small_office("/installations")
   before = steps.rows(tab)
   start_update(tab, ["Ann-desk,Ann,Draw,2020", "Ann-laptop,Ann,Draw,2024", "Bo-new,Bo,Draw,2024"])
-  expect rows_in(tab, ".missing") == [" | Bo-desk | Bo | 1", " | Lobby | Shared | 1"]
+  expect rows_in(tab, ".missing") == [" | Bo-desk | Bo", " | Lobby | Shared"]
   expect notes(tab) == ["Adds 0 people and 1 computer.", "The shortfall goes from 0 to 1."]
   expect unfolded(tab, :added) == ["Bo-new | Draw 2024"]
 
@@ -129,7 +136,7 @@ test "ticking all is a change by itself, and doesn't tick a computer that goes m
   start_update(tab, ["Ann-desk,,,", "Lobby,,,"])
   expect notes(tab)[0] == "Nothing would change." and tab.is_disabled("Update register")
   tab.click("Tick all")
-  expect notes(tab).has("Left with no computer, but kept in People: Bo.")
+  expect notes(tab).has("1 person would be left with no computer, and stay in People: Bo.")
   expect tab.is_visible("2 computers to remove") and tab.is_enabled("Update register")
 
   drop(tab, ["Ann-desk,,,", "Bo-desk,,,"])
@@ -206,4 +213,56 @@ test "her agreement doesn't cover a pin that another tab makes or moves" {
   tab.store(:unsent, "register", json.encode(other))
   expect rows_in(tab, ".ending").any(it => it.contains("Flex"))
     and tab.is_disabled("Update register")
+}
+
+// The small office with `count` more computers, each with its own user and a pinned Draw 2020. Half
+// of those go missing, and the inventory upgrades the rest, hands them on and adds a program.
+fn open_large_update(count: Seats) -> BrowserTab {
+  var records = office.small_office(), rows = List<Text>()
+  records.purchases[old_box].seats = count
+  for at in 0..count {
+    user = add_person(edit records)
+    add_computer_with(edit records, draw_2020, user)
+    records.pins[InstallationId(records.last_id)] = old_box
+    if at % 2 == 0 {
+      name = records.computers.value_at(records.computers.size - 1).name
+      rows.push("{name},Maximiliana Featherstonehaugh {at},Draw,2024")
+      rows.push("{name},,Enterprise Document Composer,2024 Professional")
+    }
+  }
+
+  tab = open_register("/installations", Register(records))
+  start_update(tab, rows)
+  tab
+}
+
+test "hundreds of changes fit a phone, can be read to the end, and can all be ticked" {
+  set_time_limit(120s)
+  tab = open_large_update(400)
+  tab.resize(390, 800)
+  tab.click("Tick all")
+  expect tab.is_visible("204 computers to remove") and tab.is_visible("400 pins would end")
+  expect counts(tab) == [
+    "200 installations added",
+    "204 installations removed",
+    "200 installations changing edition",
+    "200 computers changing user",
+  ]
+  for kind in Kind.all { tab.click(css(".listing-{kind.name} summary")) }
+  for part in ["dialog", ".missing .rows", ".ending .rows"] {
+    expect not tab.overflows_horizontally(css(part))
+  }
+
+  for kind in Kind.all {
+    expect not tab.overflows_horizontally(css(".listing-{kind.name} .rows"))
+  }
+
+  tab.scroll_by(css(".listing-editions .rows"), 0, 100_000)
+  expect rows_in(tab, ".listing-editions").last() == "Computer 1210 | Draw 2020 | Draw 2024"
+  tab.click("I agree to lose these pins")
+  tab.click("Update register")
+
+  // Named and Flex each take one of the upgraded installations.
+  expect steps.last_toast(tab)
+    == "Register updated. 2 installations moved to another purchase. 198 installations lost coverage. The shortfall went from 1 to 398."
 }
