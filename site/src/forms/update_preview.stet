@@ -7,7 +7,7 @@ import ../register/differences { Difference, Differences, left_without_computers
 import ../register/impact { installations }
 import ../register/inventory { Line }
 import ../register/records { ComputerId, InstallationId, Records }
-import ../register/update { Pins, Scan, Update }
+import ../register/update { Pins, Update, missing_computers, unreported_programs }
 import ../register/update_pins { EndedPin, EndedPins, pins_ended_by }
 import ../store
 import ./form_dialog { ShortfallChange }
@@ -26,12 +26,10 @@ pub helper update_draft(lines: List<Line>?) {
   // The pins themselves are kept, so that her agreement doesn't cover others that turn up later.
   var agreed = Pins()
 
-  live scan: Scan? = Scan(try lines)
-
   // With the name in a row's id, a tick can't pass to a computer that another tab puts in its
   // place.
   pub live missing = data_table.table(
-    @scan.map(it => it.missing(store.records).map(id => missing_row(id))),
+    lines.map(it => missing_computers(it, store.records).map(id => missing_row(id))),
     row => "{row.id} {row.name}",
     [wrapping("name", "Computer"), wrapping("user", "User")],
     default_sort: "name",
@@ -46,7 +44,7 @@ pub helper update_draft(lines: List<Line>?) {
   pub live has_agreed = @released.all((id, purchase) => @agreed.get(id) == purchase)
   live proposed: Change? = :update(Update { ..try @update, released: @released })
 
-  pub live unreported = @scan?.unreported(store.records) else []
+  pub live unreported = lines.map(it => unreported_programs(it, store.records)) else []
   pub live after = store.preview(try @proposed)
   pub live changes_nothing = @after?.records == store.records
   pub live change: Change? = if @has_agreed and not @changes_nothing { @proposed } else { none }

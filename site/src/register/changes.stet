@@ -62,6 +62,7 @@ pub spec fn Change.removes(self, records: Records, id: InstallationId) -> Bool {
 // The installations that a change removes are gone. Each other one is still of the same program and
 // on the same computer, and has the same edition unless the change gives it another.
 pub spec fn Change.spares_installations(self, before: Records, after: Records) -> Bool {
+  if self is :update(update) { return update.spares_installations(before, after) }
   every id, was in before.installations {
     if @removes(before, id) {
       not after.installations.has(id)
@@ -76,6 +77,7 @@ pub spec fn Change.spares_installations(self, before: Records, after: Records) -
 
 // No pin is made, moved or dropped, unless the change names it or removes its installation.
 pub spec fn Change.spares_pins(self, before: Records, after: Records) -> Bool {
+  if self is :update(update) { return update.spares_pins(before, after) }
   every id: InstallationId {
     if self is :pin(named, purchase) and named == id {
       after.pins.get(id) == purchase
@@ -101,6 +103,7 @@ pub spec fn Change.spares_purchases(self, before: Records, after: Records) -> Bo
 
 // No computer is lost or altered, unless the change names it or its user departs.
 pub spec fn Change.spares_computers(self, before: Records, after: Records) -> Bool {
+  if self is :update(update) { return update.spares_computers(before, after) }
   every id, was in before.computers {
     match self {
       :save_computer(some(named), computer) if named == id => after.computers.get(id) == computer

@@ -69,7 +69,8 @@ fn cell(reader: csv.Reader, column: Str) -> Text {
 pub fn add_inventory(edit records: Records, lines: [Line]) {
   proved require records.has_fresh_ids()
   claim records.adds_to(old records)
-  claim keeps_computers(old records, records)
+  claim keeps_computers(old records, records) and keeps_people(old records, records)
+  claim repeats_no_installation(old records, records)
   claim keeps_edition_order((old records).programs, records.programs)
   claim keeps_years_rising((old records).programs, records.programs)
 
@@ -83,6 +84,8 @@ pub fn add_inventory(edit records: Records, lines: [Line]) {
   for line in installed {
     invariant records.adds_to(old records) and keeps_computers(old records, records)
     invariant keeps_edition_order((old records).programs, records.programs)
+    invariant repeats_no_installation(old records, records)
+    invariant every _, was in (old records).installations { known.has(was) }
 
     spec before = records.programs
     installation = Installation {
@@ -98,6 +101,18 @@ pub fn add_inventory(edit records: Records, lines: [Line]) {
   }
 }
 
+spec fn keeps_people(before: Records, after: Records) -> Bool {
+  every id, _ in before.people { after.people.has(id) }
+}
+
+spec fn repeats_no_installation(before: Records, after: Records) -> Bool {
+  every id, added in after.installations {
+    if Int(id) > before.last_id {
+      every _, was in before.installations { added != was }
+    }
+  }
+}
+
 spec fn keeps_computers(before: Records, after: Records) -> Bool {
   every id, was in before.computers {
     if Int(id) <= before.last_id { after.computers.get(id) == was }
@@ -106,13 +121,30 @@ spec fn keeps_computers(before: Records, after: Records) -> Bool {
 
 // Gives each computer the user that its lines state, who is added if new.
 pub fn match_users(edit records: Records, lines: [Line]) {
+  claim keeps_people(old records, records)
+  claim alters_only_scanned_users(lines, old records, records)
+
   stated = stated_users(records, lines)
   var names = Names(records)
   for id in records.computers.keys() {
+    invariant alters_only_scanned_users(lines, old records, records)
+
     name = stated.get(name_key(records.computers[id].name)) else continue
     user: PersonId? = if name.is_empty() { none } else { names.person(edit records, name) }
     records.computers[id].user = user
   }
+}
+
+spec fn alters_only_scanned_users(lines: [Line], before: Records, after: Records) -> Bool {
+  every id, was in before.computers {
+    after.computers.get(id) is some(now)
+      and now.name == was.name
+      and (now == was or is_scanned(lines, was))
+  }
+}
+
+pub spec fn is_scanned(lines: [Line], computer: Computer) -> Bool {
+  any line in lines { name_key(line.computer) == name_key(computer.name) }
 }
 
 // Each method finds a record by its name, or else adds it.
@@ -143,6 +175,7 @@ fn Names.add_computers(edit self, edit records: Records, lines: [Line]) {
   // Just one line gives a computer its user, so it mustn't matter which.
   proved require agree_on_users(lines)
   claim records.adds_to(old records) and keeps_computers(old records, records)
+  claim identical(records.installations, (old records).installations)
 
   // A new computer gets its user even if only one of its lines names them.
   for line in lines.sorted_by(it => it.user.is_empty()) { _ = @computer(edit records, line) }

@@ -94,6 +94,10 @@ fn keys_with_several_users(lines: [Line]) -> Set<Text> {
 // For an update, the user that the lines give each computer, by its name's key. That's blank for a
 // shared one, and a computer that keeps its user is left out.
 pub fn stated_users(records: Records, lines: [Line]) -> Map<Text, Text> {
+  claim every key, _ in result {
+    any line in lines { name_key(line.computer) == key }
+  }
+
   var users = Map<Text, Text>()
   for line in lines {
     if name_key(line.user) == name_key(shared_name) { users[name_key(line.computer)] = "" }

@@ -104,7 +104,7 @@ fn computers(register: Register) -> List<Text> {
 
 test "a missing computer is kept, unless it's ticked for removal with its installations" {
   rows: List<Text> = ["Ann-desk,Ann,Draw,2020", "Ann-laptop,Ann,Draw,2024", "Bo-new,Bo,Draw,2024"]
-  expect Scan(lines_of(rows)).missing(office.small_office()) == [bo_desk, lobby]
+  expect missing_computers(lines_of(rows), office.small_office()) == [bo_desk, lobby]
   kept = updated(small_office(), rows)
   expect (kept.records.computers.size, kept.records.installations.size, shortfall(kept))
     == (5, 5, 1)

@@ -5,7 +5,7 @@ import random { Rng }
 import ./inventory { Line }
 import ./records { InstallationId, Purchase, Records, SavedView }
 import ./register { Register, read_backup }
-import ./update { Scan, Update }
+import ./update { Update, missing_computers }
 import ./update_pins { Reason, pins_ended_by }
 
 data Install { computer: Text, program: Text, edition: Text }
@@ -172,7 +172,7 @@ fn check_an_update(edit dice: Rng) -> List<Reason> {
   expected = office_of(before).updated(lines, ticked.map((_, it) => it.name))
 
   var update = Update { lines: respelled(edit dice, lines), ticked: Set.of(ticked.keys()) }
-  expect Scan(update.lines).missing(before) == missing.keys()
+  expect missing_computers(update.lines, before) == missing.keys()
   ended = pins_ended_by(update, register)
   expect Map.of_pairs(ended.map((id, pin) => (id, pin.reason))) == ended_by_model(before, expected)
   if not ended.is_empty() { expect register.after(:update(update)) fails _ }
