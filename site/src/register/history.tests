@@ -12,12 +12,15 @@ import ./records {
 import ./register { Register, read_register }
 import ./sample { sample_register }
 import ./standing { standings }
+import ./update { Update }
+import ./update_pins { pins_ended_by }
 
 fn pick<T: Copy + Owned>(edit dice: Rng, choices: [T]) -> T? {
   if choices.is_empty() { none } else { choices[dice.below(choices.size)] }
 }
 
-fn draw_change(edit dice: Rng, records: Records, name: Str) -> Change? {
+fn draw_change(edit dice: Rng, register: Register, name: Str) -> Change? {
+  records = register.records
   program = try pick(edit dice, records.programs.keys())
   software = try pick(edit dice, records.newest_first(program))
   person = try pick(edit dice, records.people.keys())
@@ -33,7 +36,7 @@ fn draw_change(edit dice: Rng, records: Records, name: Str) -> Change? {
     covers_older: dice.below(2) == 0,
   }
 
-  match dice.below(24) {
+  match dice.below(26) {
     0..=2 => :install(software, [computer])
     3 => :uninstall(try installation)
     4 | 5 => :change_edition(try installation, software.edition)
@@ -59,6 +62,22 @@ fn draw_change(edit dice: Rng, records: Records, name: Str) -> Change? {
         edition: records.edition_name(software),
       },
     ])
+    23 | 24 => {
+      line = Line {
+        computer: records.computers[computer].name,
+        user: records.people[person].name,
+        program: records.programs[program].name,
+        edition: records.edition_name(software),
+      }
+
+      var update = Update {
+        lines: [line],
+        ticked: Set.of([try pick(edit dice, records.computers.keys())]),
+      }
+
+      for id, pin in pins_ended_by(update, register) { update.released[id] = pin.purchase }
+      :update(update)
+    }
     else => {
       fates = Map.of(
         records.computers_of(person),
@@ -85,7 +104,7 @@ test "after any changes, each program's shortfall is the least, and a reload mov
   set_time_limit(120s)
   var dice = random.new(seed), register = sample_register(), accepted = 0
   for step in 0..30 {
-    change = draw_change(edit dice, register.records, "New {step}") else continue
+    change = draw_change(edit dice, register, "New {step}") else continue
     register = register.after(change) catch refusal {
       // A drawn departure may hand a computer to the very person who's leaving.
       expect refusal is :pin_would_break(_) | :overbooked(_, _, _) | :installed_twice(_)
