@@ -15,6 +15,7 @@ A first visit shows a sample office. **Start your own register** empties it and 
 - **Installations** has a pane for each one, which names the purchase that covers it or says why none does. Pin it there.
 - **Uncovered** is a saved view of what's left. You can save your own views, and export any as CSV.
 - **People** has **Remove…**, which previews the seats that a departure frees and who gets them.
+- **Computers** has **Replace…**, which moves a computer's installations to its successor and removes it.
 - **Undo** takes back up to 100 changes, until a reload or another tab's change. **Data** downloads and restores backups.
 - If the saved register can't be read, the page offers it for download in place of the screens, and keeps it until you agree to replace it.
 
@@ -43,6 +44,8 @@ An import with **Add only**, which is the default, adds what the register lacks,
 
 **Update to match** reads the same lines as **Add only**, adds what that would, and then follows these rules. A computer is *scanned* if any line names it, even one with no program, and a program is *reported* if any line names it.
 
+**Warning: an inventory that lists only some editions of a program removes its other editions from the scanned computers.** So don't update from an inventory or an export that's filtered by edition, or else use **Add only**. The preview lists each removal.
+
 - **A scanned computer loses each installation of a reported program that its lines don't list.** Its unreported programs are left alone, and the preview names them.
 - **If exactly one edition of a program goes from a computer and exactly one comes, that installation changes edition,** and keeps a pin that still fits. Anything else is removals and additions.
 - **A scanned computer goes to the one person that its lines name,** who is added if new. It becomes shared if they name several, and nobody is added for that alone.
@@ -53,6 +56,21 @@ An import with **Add only**, which is the default, adds what the register lacks,
 - **If another pin joins the list, you have to agree again,** even if it was there earlier. One that leaves the list doesn't undo your agreement.
 - **The preview counts and lists each change,** shows the shortfall before and after, and follows your ticks. If nothing would change, there's nothing to apply. One Undo takes back the whole update.
 - **An update never changes a purchase or a saved view,** removes a person, program or edition, or reorders listed editions. Updating again from the same lines, in any order and with nothing ticked, changes nothing.
+
+## Rules of replacing
+
+**Replace…** in a computer's pane moves all of its installations to a successor, which is any other listed computer, and removes it. One Undo takes back the whole replacement.
+
+- **The successor keeps its name and its user, and has each edition that either computer had, once.** An edition that both had becomes one installation, and different editions of a program stay side by side.
+- **Nothing else in the records changes.** The old computer's user stays in People, even with no computer left. Coverage is worked out again, as after any edit.
+- **The dialog counts the old computer's installations,** as those that would move and those that the successor already has, and shows the shortfall before and after.
+- **If another tab removes either computer, nothing is replaced.** If it renames the chosen successor, you choose again, and if it edits the old computer, you open the dialog again.
+
+The ticket for replacing doesn't mention pins. Since a pin is never moved, these rules were chosen, and the owner may want to confirm them:
+
+- **A pin goes with its installation.** So a pinned per-person seat goes to the successor's user, as it does with a computer that's handed on.
+- **When two installations become one, it keeps the pin that either had.**
+- **A replacement that can't keep every pin is refused,** and the dialog says why as soon as the successor is chosen. That's when a per-person pin would land on a shared computer, when a per-person purchase's pins would need more seats than were bought, or when the same edition is pinned to different purchases on the two computers. Unpin first, and then replace.
 
 ## What's proved
 
