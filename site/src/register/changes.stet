@@ -5,6 +5,7 @@ import ./records {
   ProgramId, Purchase, PurchaseId, Records, SavedView, Software,
 }
 import ./refusals { Refusal, pins_are_linked }
+import ./replacement { Replacement }
 import ./update { Update }
 
 // A record that's saved with no id is added.
@@ -22,6 +23,7 @@ pub type Change =
   | uninstall(InstallationId)
   | remove_program(ProgramId)
   | remove_computer(ComputerId)
+  | replace_computer(Replacement)
   | remove_purchase(PurchaseId)
   | depart(Departure)
   | save_view(SavedView)
@@ -163,6 +165,7 @@ pub fn Change.apply(self, edit records: Records) fails Refusal {
       uninstall(edit records, records.installed(it => it.computer == id))
       records.computers.swap_remove(id)
     }
+    :replace_computer(replacement) => replacement.apply(edit records)
     :remove_purchase(id) => records.purchases.retain((other, _) => other != id)
     :depart(departure) => departure.apply(edit records)
     :save_view(saved) => records.views.push(saved)
@@ -178,6 +181,9 @@ fn Change.edits_missing_record(self, records: Records) -> Bool {
     :save_computer(some(id), _) => not records.computers.has(id)
     :save_purchase(some(id), _) => not records.purchases.has(id)
     :change_edition(id, _) => not records.installations.has(id)
+    :replace_computer(replacement) =>
+      not records.computers.has(replacement.computer)
+        or not records.computers.has(replacement.successor)
     :depart(departure) => not records.people.has(departure.person)
     else => false
   }

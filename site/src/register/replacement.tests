@@ -1,0 +1,89 @@
+import ./changes { Change }
+import ./inventory { Line }
+import ./office { ann, ann_desk, ann_laptop, bo, bo_desk, lobby, named }
+import ./records { Computer }
+import ./register { Register }
+
+// The first computer that's added to the small office.
+pub const added = ComputerId(15)
+
+pub fn replacing(computer: ComputerId, successor: ComputerId) -> Change {
+  :replace_computer(Replacement { computer, successor })
+}
+
+// The ticket's fifth case: Bo-new has one of Bo-desk's two programs, and lacks the other.
+pub fn importing_bo_new() -> Change {
+  :add_inventory([
+    Line { computer: "Bo-new", user: "Bo", program: "Draw", edition: "2024" },
+    Line { computer: "Bo-desk", user: "Bo", program: "Write", edition: "9" },
+  ])
+}
+
+fn office_after(changes: [Change]) -> Register {
+  var register = Register(office.small_office())
+  for change in changes { register = register.after(change) }
+  register
+}
+
+fn titles_on(register: Register, computer: ComputerId) -> List<Text> {
+  records = register.records
+  records
+    .installed(it => it.computer == computer)
+    .map(id => records.title(records.installations[id].software))
+    .sorted()
+}
+
+// How many installations there are, and how many of them are uncovered.
+fn totals(register: Register) -> (Int, Int) {
+  (register.records.installations.size, register.coverage().shortfall())
+}
+
+test "a new computer takes the old one's installations, and the old one is gone" {
+  after = office_after([
+    :save_computer(none, Computer { name: "Bo-new", user: bo }),
+    replacing(bo_desk, added),
+  ])
+  expect after.records.computers.keys() == [ann_desk, ann_laptop, lobby, added]
+  expect titles_on(after, added) == ["Draw 2024"] and totals(after) == (4, 0)
+}
+
+test "different editions of a program stay side by side" {
+  after = office_after([replacing(ann_desk, ann_laptop)])
+  expect titles_on(after, ann_laptop) == ["Draw 2020", "Draw 2024"] and totals(after) == (4, 0)
+  expect after.coverage().covered_by(named)
+    == after.records.installed(it => it.computer == ann_laptop)
+}
+
+test "a shared successor stays shared" {
+  after = office_after([replacing(ann_laptop, lobby)])
+  expect after.records.computers[lobby] == Computer { name: "Lobby" }
+  expect titles_on(after, lobby) == ["Draw 2020", "Draw 2024"] and totals(after) == (4, 1)
+}
+
+test "an edition that both have becomes one installation, and the old user stays" {
+  after = office_after([replacing(bo_desk, ann_laptop)])
+  expect after.records.computers[ann_laptop] == Computer { name: "Ann-laptop", user: ann }
+  expect titles_on(after, ann_laptop) == ["Draw 2024"] and totals(after) == (3, 0)
+  expect after.records.people.has(bo) and after.records.computers_of(bo).is_empty()
+}
+
+test "one installation can move while another is already there" {
+  before = office_after([importing_bo_new()])
+  after = before.after(replacing(bo_desk, added))
+  expect totals(before) == (6, 2) and totals(after) == (5, 1)
+  expect titles_on(after, added) == ["Draw 2024", "Write 9"]
+}
+
+test "a computer with no installations can be replaced" {
+  after = office_after([:save_computer(none, Computer { name: "Spare" }), replacing(added, lobby)])
+
+  // Spare's id isn't handed out again.
+  expect after.records == Records { ..office.small_office(), last_id: 15 }
+}
+
+test "a replacement is refused once either computer is gone, even with nothing to move" {
+  removed = each(added, lobby)
+  register =
+    office_after([:save_computer(none, Computer { name: "Spare" }), :remove_computer(removed)])
+  expect register.after(replacing(added, lobby)) fails :gone
+}
