@@ -12,6 +12,7 @@ pub type Refusal =
   | edition_in_use
   | installed_twice(Text)
   | pin_would_break(installation: Text)
+  | pins_disagree(installation: Text, twin: Text)
   | overbooked(purchase: Text, pinned: Int, seats: Int)
 
 pub fn Refusal.message(self) -> Text {
@@ -25,6 +26,7 @@ pub fn Refusal.message(self) -> Text {
     :installed_twice(installation) => "The register already has {installation}."
     :pin_would_break(installation) =>
       "{installation} is pinned to a purchase that could no longer cover it. Unpin it first."
+    :pins_disagree(installation, twin) => "{installation} and {twin} would become one installation, but are pinned to different purchases. Unpin one first."
     :overbooked(purchase, pinned, seats) => "{purchase} would have {seats.with_noun("seat", "seats")}, but its pins would need {pinned}. Unpin something first."
   }
 }

@@ -1,6 +1,9 @@
 import ./changes { Change }
 import ./inventory { Line }
-import ./office { ann, ann_desk, ann_laptop, bo, bo_desk, lobby, named }
+import ./office {
+  ann, ann_desk, ann_laptop, bo, bo_desk, flex, lobby, named, old_box, on_ann_desk, on_ann_laptop,
+  on_bo_desk, on_lobby,
+}
 import ./records { Computer }
 import ./register { Register }
 
@@ -86,4 +89,69 @@ test "a replacement is refused once either computer is gone, even with nothing t
   register =
     office_after([:save_computer(none, Computer { name: "Spare" }), :remove_computer(removed)])
   expect register.after(replacing(added, lobby)) fails :gone
+}
+
+test "a pin goes with its installation, even when that costs coverage" {
+  after = office_after([:pin(on_lobby, flex), replacing(lobby, ann_laptop)])
+  expect after.records.describe(on_lobby) == "Draw 2020 on Ann-laptop"
+  expect after.records.pins == Map.of_pairs([(on_lobby, flex)]) and totals(after) == (4, 1)
+}
+
+test "a pinned per-person seat goes to the successor's user" {
+  after = office_after([:pin(on_ann_desk, named), replacing(ann_desk, bo_desk)])
+  expect after.records.pins == Map.of_pairs([(on_ann_desk, named)])
+  expect after.coverage().covered_by(named) == [on_ann_desk, on_bo_desk]
+}
+
+test "two installations that become one keep the pin that either had" {
+  pinned = each(on_ann_desk, on_lobby)
+  after = office_after([:pin(pinned, old_box), replacing(ann_desk, lobby)])
+  expect after.records.installed(it => it.computer == lobby) == [pinned]
+  expect after.records.pins == Map.of_pairs([(pinned, old_box)])
+}
+
+test "two pins to the same purchase become one, which needs just one seat" {
+  after = office_after([
+    :save_computer(bo_desk, Computer { name: "Bo-desk", user: ann }),
+    :pin(on_bo_desk, named),
+    :pin(on_ann_laptop, named),
+    replacing(bo_desk, ann_laptop),
+  ])
+  expect after.records.pins == Map.of_pairs([(on_ann_laptop, named)])
+}
+
+test "a replacement that can't keep a pin is refused, and names the pin where it is now" {
+  cases: List<(List<Change>, Change, Refusal)> = [
+    (
+      [:pin(on_ann_laptop, named)],
+      replacing(ann_laptop, lobby),
+      :pin_would_break("Draw 2024 on Ann-laptop"),
+    ),
+    (
+      [:pin(on_ann_desk, named)],
+      replacing(ann_desk, lobby),
+      :pin_would_break("Draw 2020 on Ann-desk"),
+    ),
+    (
+      [:pin(on_ann_desk, named), :pin(on_ann_laptop, named)],
+      replacing(ann_desk, bo_desk),
+      :overbooked("Named", 2, 1),
+    ),
+    (
+      [:pin(on_ann_desk, flex), :pin(on_lobby, old_box)],
+      replacing(ann_desk, lobby),
+      :pins_disagree("Draw 2020 on Ann-desk", "Draw 2020 on Lobby"),
+    ),
+  ]
+  for (pins, change, reason) in cases {
+    register = office_after(pins)
+    refused: Refusal? = {
+      _ = register.after(change)
+      none
+    } catch refusal {
+      some(refusal)
+    }
+
+    expect refused == reason
+  }
 }
