@@ -10,6 +10,7 @@ import ./records {
   Computer, InstallationId, Person, Program, ProgramId, Purchase, PurchaseId, Records,
 }
 import ./register { Register, read_register }
+import ./replacement { replacing }
 import ./sample { sample_register }
 import ./standing { standings }
 import ./update { Update }
@@ -36,7 +37,7 @@ fn draw_change(edit dice: Rng, register: Register, name: Str) -> Change? {
     covers_older: dice.below(2) == 0,
   }
 
-  match dice.below(26) {
+  match dice.below(28) {
     0..=2 => :install(software, [computer])
     3 => :uninstall(try installation)
     4 | 5 => :change_edition(try installation, software.edition)
@@ -78,6 +79,10 @@ fn draw_change(edit dice: Rng, register: Register, name: Str) -> Change? {
       for id, pin in pins_ended_by(update, register) { update.released[id] = pin.purchase }
       :update(update)
     }
+    25 | 26 => replacing(
+      computer,
+      try pick(edit dice, records.computers.keys().filter(id => id != computer)),
+    )
     else => {
       fates = Map.of(
         records.computers_of(person),
@@ -109,6 +114,7 @@ test "after any changes, each program's shortfall is the least, and a reload mov
       // A drawn departure may hand a computer to the very person who's leaving.
       expect refusal is :pin_would_break(_) | :overbooked(_, _, _) | :installed_twice(_)
         or (change is :depart(left) and left.fates.values().has(:handed_to(left.person)))
+        or (change is :replace_computer(_) and refusal is :pins_disagree(_, _))
       continue
     }
 

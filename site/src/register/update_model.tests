@@ -118,7 +118,7 @@ fn draw_lines(edit dice: Rng, count: Size, computers: Str, users: Str) -> List<L
   })
 }
 
-fn draw_register(edit dice: Rng) -> Register {
+pub fn draw_register(edit dice: Rng) -> Register {
   var register = Register(Records { views: [SavedView { name: "Mine", search: "k1" }] })
   for line in draw_lines(edit dice, 10, "k1,k2,k3,k4,k5", "ann,ann,ann,bo,") {
     register = register.after(:add_inventory([line]))
