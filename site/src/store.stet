@@ -96,6 +96,12 @@ pub fn preview(change: Change) -> Coverage? {
   @current.after(change).coverage() catch _ { none }
 }
 
+// Why a change would be refused.
+pub fn refusal_of(change: Change) -> Refusal? {
+  _ = @current.after(change) catch refusal { return refusal }
+  none
+}
+
 fn sorted_people() -> List<PersonId> {
   var people = @records.people.keys()
   locale.sort_by(edit people, id => @records.people[id].name)

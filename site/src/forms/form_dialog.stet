@@ -4,14 +4,16 @@ import ../register/changes { Change }
 import ../store
 
 // `change` is none while the form is incomplete. `is_stale` says that the record has changed since
-// the form opened, so that saving would undo another tab's work.
+// the form opened, so that saving would undo another tab's work. `submit` is none if there's
+// nothing to confirm.
 pub view FormDialog(
   title: Str,
   change: Change?,
   done: Str,
+  on.save,
   on.close,
   children: view(),
-  submit: Str = "Save",
+  submit: Str? = "Save",
   is_stale: Bool = false,
 ) {
   var problem = ""
@@ -23,6 +25,7 @@ pub view FormDialog(
       return
     }
 
+    on.save()
     on.close()
   }
 
@@ -40,7 +43,9 @@ pub view FormDialog(
       }
       <footer>
         <button type="button" on.click={on.close()}>"Cancel"</button>
-        <button class="primary" disabled={change is none or is_stale}>{submit}</button>
+        if submit is some(label) {
+          <button class="primary" disabled={change is none or is_stale}>{label}</button>
+        }
       </footer>
     </form>
   </dialog.AlertDialog>

@@ -1,8 +1,10 @@
 import fields
 import icons { Icon }
+import router
 import extra/data_table { column }
 import ../forms/computer_form { ComputerForm }
 import ../forms/install_form { InstallForm }
+import ../forms/replacement_form { ReplacementForm }
 import ../register/impact { installations }
 import ../register/records { ComputerId }
 import ../store
@@ -77,6 +79,7 @@ view Computers(open: Int? = none) at "/computers" in Layout {
 view ComputerPane(id: ComputerId) {
   var is_editing = false
   var is_installing = false
+  var is_replacing = false
 
   fn remove() {
     count = store.records.installed(it => it.computer == id).size
@@ -88,6 +91,7 @@ view ComputerPane(id: ComputerId) {
   <DetailPane title={computer.name} screen="computers">
     view buttons() {
       <button on.click={@is_editing = true}><Icon name={icons.pencil}/>"Edit"</button>
+      <button on.click={@is_replacing = true}><Icon name={icons.replace}/>"Replace…"</button>
       <button class="ghost danger" on.click={remove()}><Icon name={icons.trash_2}/>"Remove"</button>
     }
     <dl class="facts">
@@ -111,5 +115,13 @@ view ComputerPane(id: ComputerId) {
   }
   if @is_installing {
     <InstallForm on_computers={[id]} on.close={@is_installing = false}/>
+  }
+  if @is_replacing {
+    <ReplacementForm
+      id={id}
+      computer={computer}
+      on.replace={router.replace(router.with_current_query("/computers?open={Int(value)}"))}
+      on.close={@is_replacing = false}
+    />
   }
 }
