@@ -34,7 +34,7 @@ pub view ReplacementForm(id: ComputerId, computer: Computer, on.replace: Compute
     if @others.is_empty() {
       <p>"There's no other computer to take its place. Add the new one first."</p>
     } else {
-      <p>"Its installations move to its successor, with any pins, and it's removed."</p>
+      <p>"This computer is removed, and its installations move to its successor, with any pins."</p>
       <label>
         "Successor"
         <select

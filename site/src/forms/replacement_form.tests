@@ -181,3 +181,26 @@ test "nor once it has put another computer in the place of either" {
   tab.store(:unsent, "register", saved(tab).replace("\"{name}\"", `"Another"`))
   expect tab.is_disabled("Replace computer") and tab.count(css("dialog [role=alert]")) == 1
 }
+
+test "the pane and the dialog fit a phone, even with long names" {
+  set_time_limit(120s)
+  (old_name, new_name) = ("W".repeat(60), "M".repeat(60))
+  tab = open_small_office("/computers?open={Int(ann_desk)}", [
+    :save_computer(ann_desk, Computer { name: old_name }),
+    :pin(on_ann_desk, flex),
+    :save_computer(lobby, Computer { name: new_name }),
+    :pin(on_lobby, old_box),
+  ])
+  tab.resize(320, 640)
+  expect not tab.overflows_horizontally(css("aside"))
+  tab.click("Replace…")
+  for successor in ["{new_name} · Shared", "Bo-desk · Bo"] {
+    choose(tab, successor)
+    box = tab.bounding_box(css("dialog"))
+    expect box.x >= 0 and box.x + box.width <= 320
+    expect tab.count(css("dialog .alert")) == 1 and not tab.overflows_horizontally(css("dialog"))
+  }
+
+  tab.click("Replace computer")
+  expect pane(tab)[0] == "Bo-desk"
+}

@@ -1,0 +1,2 @@
+p, ul { margin: 0; }
+p { overflow-wrap: anywhere; }
