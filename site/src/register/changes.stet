@@ -55,14 +55,15 @@ pub spec fn Change.removes(self, records: Records, id: InstallationId) -> Bool {
     :uninstall(named) => named == id
     :remove_program(program) => installation.software.program == program
     :remove_computer(computer) => installation.computer == computer
+    :replace_computer(replacement) => replacement.absorbs(records, id)
     :depart(departure) => records.user_of(installation) == departure.person
       and departure.fates.get(installation.computer) is none | some(:wiped)
     else => false
   }
 }
 
-// The installations that a change removes are gone. Each other one is still of the same program and
-// on the same computer, and has the same edition unless the change gives it another.
+// The installations that a change removes are gone. Each other one is still of the same program, on
+// the same computer unless that's replaced, and of the same edition unless the change gives it another.
 pub spec fn Change.spares_installations(self, before: Records, after: Records) -> Bool {
   if self is :update(update) { return update.spares_installations(before, after) }
   every id, was in before.installations {
@@ -71,6 +72,8 @@ pub spec fn Change.spares_installations(self, before: Records, after: Records) -
     } else if self is :change_edition(named, edition) and named == id {
       after.installations.get(id)
         == Installation { ..was, software: Software { ..was.software, edition } }
+    } else if self is :replace_computer(replacement) {
+      after.installations.get(id) == replacement.moved(was)
     } else {
       after.installations.get(id) == was
     }
@@ -110,6 +113,7 @@ pub spec fn Change.spares_computers(self, before: Records, after: Records) -> Bo
     match self {
       :save_computer(some(named), computer) if named == id => after.computers.get(id) == computer
       :remove_computer(named) if named == id => not after.computers.has(id)
+      :replace_computer(replacement) if replacement.computer == id => not after.computers.has(id)
       :depart(departure) if was.user == departure.person => after.computers.get(id) == Computer {
         ..was,
         user: if departure.fates.get(id) is some(:handed_to(heir)) { heir } else { none },
@@ -132,6 +136,7 @@ pub spec fn Change.invents_no_purchase(self, before: Records, after: Records) ->
 // The result may be one that a register refuses.
 pub fn Change.apply(self, edit records: Records) fails Refusal {
   proved require records.has_fresh_ids() and pins_are_linked(records)
+  proved require records.repeats_no_installation()
   claim if succeeds { @spares_installations(old records, records) }
   claim if succeeds { @spares_pins(old records, records) }
   claim if succeeds { @spares_purchases(old records, records) }
@@ -140,6 +145,9 @@ pub fn Change.apply(self, edit records: Records) fails Refusal {
   }
 
   claim if succeeds { @invents_no_purchase(old records, records) }
+  claim if succeeds and self is :replace_computer(replacement) {
+    replacement.keeps_every_rule(old records, records)
+  }
 
   if @edits_missing_record(records) { fail Refusal.gone }
   match self {

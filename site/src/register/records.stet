@@ -76,6 +76,17 @@ pub spec fn Records.has_fresh_computer_ids(self) -> Bool {
   every id, _ in @computers { Int(id) <= @last_id }
 }
 
+pub spec fn Records.is_installed(self, computer: ComputerId, software: Software) -> Bool {
+  any _, it in @installations { it.computer == computer and it.software == software }
+}
+
+// No computer has the same edition of a program twice.
+pub spec fn Records.repeats_no_installation(self) -> Bool {
+  every id, one in @installations {
+    every other_id, other in @installations { id == other_id or one != other }
+  }
+}
+
 // The earlier installations, purchases and pins are just as they were.
 pub spec fn Records.adds_to(self, earlier: Records) -> Bool {
   identical(@pins, earlier.pins)

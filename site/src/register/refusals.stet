@@ -45,6 +45,7 @@ pub spec fn pins_are_linked(records: Records) -> Bool {
 pub fn refusal(records: Records) -> Refusal? {
   claim if result is none { pins_can_be_kept(records) and records.has_fresh_ids() }
   claim if result is none { records.has_fresh_computer_ids() }
+  claim if result is none { records.repeats_no_installation() }
 
   if could_reuse_an_id(records) { return :damaged }
   if bad_link(records) is some(found) { return found }
@@ -104,8 +105,17 @@ fn bad_name_among(names: [Text]) -> Refusal? {
 }
 
 fn repeated_installation(records: Records) -> Refusal? {
+  claim if result is none { records.repeats_no_installation() }
+
   var seen = Set<Installation>()
   for id, installation in records.installations {
+    invariant every done, one in records.installations {
+      _rest.has(done)
+        or (seen.has(one) and every other_id, other in records.installations {
+          _rest.has(other_id) or other_id == done or other != one
+        })
+    }
+
     if not seen.add(installation) { return :installed_twice(records.describe(id)) }
   }
 

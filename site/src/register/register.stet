@@ -18,6 +18,7 @@ pub type Register {
   searched: Searched = Map(),
 }
   claim pins_can_be_kept(@records) and @records.has_fresh_ids()
+  claim @records.repeats_no_installation()
 
 pub data Saved is Json { records: Records, assignments: Assignments, doubts: Map<ProgramId, Int> }
 
@@ -82,6 +83,9 @@ pub fn Register.after(self, change: Change) -> Register fails Refusal {
   }
 
   claim if succeeds { change.invents_no_purchase(@records, result.records) }
+  claim if succeeds and change is :replace_computer(replacement) {
+    replacement.keeps_every_rule(@records, result.records)
+  }
 
   var records = copy @records
   change.apply(edit records)
