@@ -74,29 +74,31 @@ The ticket for replacing doesn't mention pins. Since a pin is never moved, these
 
 ## What's proved
 
-These hold for every register, whatever assignments were saved with it. site/src/engine/rules.stet states the rules of coverage, which are a claim on the `Coverage` that every screen reads. site/src/register/changes.stet states those about edits, and update.stet and update_pins.stet beside it those about updates.
+These hold for every register, whatever assignments were saved with it. site/src/engine/rules.stet states the rules of coverage, which are a claim on the `Coverage` that every screen reads. site/src/register/changes.stet states those about edits, update.stet and update_pins.stet beside it those about updates, and replacement.stet those about replacing.
 
 1. **No purchase covers more people or machines than were bought.** Nor does one cover another program, a newer edition, an older edition that it doesn't allow, or a shared computer if it's per person. Newer and older go by the order in which the program lists its editions.
 2. **No reassignment of per-machine seats would cover more installations,** with the pins kept and per-person coverage left where it is.
 3. **No installation is uncovered beside a seat that could cover it,** whether that's a spare one of either kind, or one that its user already has.
 4. **Pins are never moved.** A pinned installation is covered by the purchase that it's pinned to. An edit can't make, move or drop a pin unless it names that pin or removes its installation.
-5. **An edit removes just what it was asked to.** For an update, see rule 9. Otherwise, an installation goes when it's uninstalled, when its program or computer is removed, or when its departing user's computer is wiped. A purchase goes when it or its program is removed. A computer goes when it's removed, and a departing person's is handed on or shared as asked. The other installations, purchases and computers stay as they were, but for the one that's being edited, and no purchase is added but the one that's entered.
+5. **An edit removes just what it was asked to.** For an update, see rule 9, and for a replacement, rule 11. Otherwise, an installation goes when it's uninstalled, when its program or computer is removed, or when its departing user's computer is wiped. A purchase goes when it or its program is removed. A computer goes when it's removed, and a departing person's is handed on or shared as asked. The other installations, purchases and computers stay as they were, but for the one that's being edited, and no purchase is added but the one that's entered.
 6. **The figures are those of the assignment.** The shortfall is the number of installations that no purchase covers. A purchase lists just what it covers. Its used seats are the number of those installations, or of their users if it's per person, and are never more than were bought. The rest are spare. An installation's pane is given every purchase that could cover it, and the truth about each that it lists: covering, spare, full or unsuited.
 7. **"Might cover up to N more" is never too low.** When a program has that warning, no assignment that keeps rule 1 and the pins covers more than N more of its installations, in an office of any size. When it has none, no such assignment covers more at all, with one exception: the page also leaves the warning out if its search says that it tried every way, and that search is only tested.
 8. **An import or an update keeps editions in order.** Those that were already listed all stay, in the same order among themselves. If a program is new, or none of its years was listed after a greater one, then none is afterward. By rules 4 and 5, **Add only** changes no pin, and no user of a computer that was already listed.
 9. **An update removes just what's out of date or ticked.** An installation of a reported program on a scanned computer goes or changes edition if no line lists it. The missing computers are just those that no line names, and a ticked one goes with its installations. Every other installation and missing computer stays as it was, and a scanned computer stays under its name. Purchases and saved views are unchanged, and no person is removed. What it adds, which edition an installation changes to, and who gets a scanned computer are only tested.
 10. **An update never makes or moves a pin, and ends just those that it's told were agreed.** A pin is on the list to be agreed if its installation goes or its purchase can no longer cover it. No other is, unless it's to a per-person purchase and its computer changes user. Which of those are listed for lack of seats is only tested, as is that the dialog passes on just the pins that it listed and you agreed to lose.
+11. **After a replacement, the old computer is gone, and its successor has each edition that either had, once, and no other.** The successor keeps its name and user. Every other computer and what's installed on it stays as it was, as does every person, program, purchase and saved view.
+12. **A replacement loses no pin.** Each edition that was pinned is still pinned to the same purchase, on the successor if it was on the old computer. No pin is made.
 
 Where the proofs stop:
 
 - They're about calls that return. They don't show that the code always ends, or never panics.
 - They end at the values that the views are given, and say nothing of what's drawn.
-- Rules 4, 5, 9 and 10 are about edits that are accepted. Undo, Redo, the Data menu and **Start your own register** replace the whole register, pins included. The compiler checks that no other screen calls `store.replace_all`.
+- Rules 4, 5 and 9 to 12 are about edits that are accepted. Undo, Redo, the Data menu and **Start your own register** replace the whole register, pins included. The compiler checks that no other screen calls `store.replace_all`.
 - What rules 5 and 9 say of computers takes it that no computer's id can be handed out again, which is checked as it runs.
 
 ## What's checked as it runs
 
-Each edit, and each register that's read from storage or a backup, is refused if a pin doesn't fit, a record refers to a missing one, an id could be handed out again, a name is blank or repeated, or an installation is listed twice. The checks of pins, and of installations', purchases' and computers' ids, are proved to miss nothing. The rest are tested, as is refusing a backup in which two editions share an id or an id is near overflowing.
+Each edit, and each register that's read from storage or a backup, is refused if a pin doesn't fit, a record refers to a missing one, an id could be handed out again, a name is blank or repeated, or an installation is listed twice. The checks of pins, of repeated installations, and of installations', purchases' and computers' ids, are proved to miss nothing. The rest are tested, as is refusing a backup in which two editions share an id or an id is near overflowing.
 
 ## What's only tested
 
@@ -112,6 +114,8 @@ Each edit, and each register that's read from storage or a backup, is refused if
 - **Who gets an imported computer,** and that reordering the lines doesn't change it. Shuffled inventories are compared with a model. One step is proved: it blanks the user of just those computers whose lines name several people, and leaves no two lines that disagree. Adding computers and people from those lines is only tested.
 - **That after an update each scanned computer has exactly the listed installations of the reported programs,** when one keeps its identity through a change of edition, who gets each computer, and each ended pin's reason. These are compared with a model, on generated offices of up to 6 computers that are full of pins. So is that an agreed update is accepted, and that a second from the same lines, shuffled and in other letter cases, changes nothing.
 - An update's preview: its counts, lists and notes, the ticks, the agreement, and that hundreds of changes fit a phone.
+- **That a replacement is refused only if a computer is gone or a pin can't be kept,** and the reason that's given. Every pair of computers is compared with a model, in generated offices of up to 5 computers that are full of pins.
+- The dialog for replacing: its list, counts and forecast, what it does after another tab's change, and that it fits a phone.
 - Saving, undo, two tabs at once, backups, reading a spreadsheet and export.
 
 To check it all, run `stet prove --thorough` and `stet test --thorough --scripts`.
