@@ -63,7 +63,8 @@ pub spec fn Change.removes(self, records: Records, id: InstallationId) -> Bool {
 }
 
 // The installations that a change removes are gone. Each other one is still of the same program, on
-// the same computer unless that's replaced, and of the same edition unless the change gives it another.
+// the same computer unless that's replaced, and of the same edition unless the change gives it
+// another.
 pub spec fn Change.spares_installations(self, before: Records, after: Records) -> Bool {
   if self is :update(update) { return update.spares_installations(before, after) }
   every id, was in before.installations {
@@ -189,9 +190,8 @@ fn Change.edits_missing_record(self, records: Records) -> Bool {
     :save_computer(some(id), _) => not records.computers.has(id)
     :save_purchase(some(id), _) => not records.purchases.has(id)
     :change_edition(id, _) => not records.installations.has(id)
-    :replace_computer(replacement) =>
-      not records.computers.has(replacement.computer)
-        or not records.computers.has(replacement.successor)
+    :replace_computer(replacement) => not records.computers.has(replacement.computer)
+      or not records.computers.has(replacement.successor)
     :depart(departure) => not records.people.has(departure.person)
     else => false
   }
