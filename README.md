@@ -74,27 +74,34 @@ The ticket for replacing doesn't mention pins. Since a pin is never moved, these
 
 ## What's proved
 
-These hold for every register, whatever assignments were saved with it. site/src/engine/rules.stet states the rules of coverage, which are a claim on the `Coverage` that every screen reads. site/src/register/changes.stet states those about edits, update.stet and update_pins.stet beside it those about updates, and replacement.stet those about replacing.
+These hold for every register, whatever assignments were saved with it, and for every edit that's accepted.
 
 1. **No purchase covers more people or machines than were bought.** Nor does one cover another program, a newer edition, an older edition that it doesn't allow, or a shared computer if it's per person. Newer and older go by the order in which the program lists its editions.
 2. **No reassignment of per-machine seats would cover more installations,** with the pins kept and per-person coverage left where it is.
-3. **No installation is uncovered beside a seat that could cover it,** whether that's a spare one of either kind, or one that its user already has.
+3. **No installation is uncovered while a seat that could cover it is free.** That's a spare seat of either kind, or a per-person seat that its user already has.
 4. **Pins are never moved.** A pinned installation is covered by the purchase that it's pinned to. An edit can't make, move or drop a pin unless it names that pin or removes its installation.
-5. **An edit removes just what it was asked to.** For an update, see rule 9, and for a replacement, rule 11. Otherwise, an installation goes when it's uninstalled, when its program or computer is removed, or when its departing user's computer is wiped. A purchase goes when it or its program is removed. A computer goes when it's removed, and a departing person's is handed on or shared as asked. The other installations, purchases and computers stay as they were, but for the one that's being edited, and no purchase is added but the one that's entered.
-6. **The figures are those of the assignment.** The shortfall is the number of installations that no purchase covers. A purchase lists just what it covers. Its used seats are the number of those installations, or of their users if it's per person, and are never more than were bought. The rest are spare. An installation's pane is given every purchase that could cover it, and the truth about each that it lists: covering, spare, full or unsuited.
-7. **"Might cover up to N more" is never too low.** When a program has that warning, no assignment that keeps rule 1 and the pins covers more than N more of its installations, in an office of any size. When it has none, no such assignment covers more at all, with one exception: the page also leaves the warning out if its search says that it tried every way, and that search is only tested.
-8. **An import or an update keeps editions in order.** Those that were already listed all stay, in the same order among themselves. If a program is new, or none of its years was listed after a greater one, then none is afterward. By rules 4 and 5, **Add only** changes no pin, and no user of a computer that was already listed.
-9. **An update removes just what's out of date or ticked.** An installation of a reported program on a scanned computer goes or changes edition if no line lists it. The missing computers are just those that no line names, and a ticked one goes with its installations. Every other installation and missing computer stays as it was, and a scanned computer stays under its name. Purchases and saved views are unchanged, and no person is removed. What it adds, which edition an installation changes to, and who gets a scanned computer are only tested.
-10. **An update never makes or moves a pin, and ends just those that it's told were agreed.** A pin is on the list to be agreed if its installation goes or its purchase can no longer cover it. No other is, unless it's to a per-person purchase and its computer changes user. Which of those are listed for lack of seats is only tested, as is that the dialog passes on just the pins that it listed and you agreed to lose.
+5. **An edit removes just the installations, purchases and computers that it was asked to.** The others stay as they were, except the one that's being edited, and no purchase is added but the one that's entered. Rule 9 is for updates, and rule 11 for replacements. In any other edit:
+   - An installation goes when it's uninstalled, when its program or computer is removed, or when its departing user's computer is wiped.
+   - A purchase goes when it or its program is removed.
+   - A computer goes when it's removed. A departing person's computer stays, and is handed on or shared as asked.
+6. **The figures match the coverage that's shown.** The shortfall is the number of installations that no purchase covers. A purchase lists just what it covers. It uses a seat for each of those installations, or for each of their users if it's per person, and the rest are spare. An installation's pane is given every purchase that could cover it, and the truth about each that it lists: covering, spare, full or unsuited.
+7. **"Might cover up to N more" is never too low.** If a program has that warning on Overview, no assignment that keeps rule 1 and the pins covers more than N more of its installations. If it has no warning, none covers more at all, with one gap: the page also leaves the warning out when its search says that it tried every way, and that search is only tested.
+8. **An import or an update keeps the listed editions in order, and puts new years in order.** The listed editions all stay. A program's years end up oldest first, unless they were already out of order. Placing versions, such as 9.2, is only tested. **Add only** also changes no pin, and no listed computer's user.
+9. **An update removes just what's out of date or ticked.** An installation of a reported program on a scanned computer goes or changes edition if no line lists it. A computer is missing just when no line names it, and if it's ticked, it goes with its installations. Every other installation and missing computer stays as it was, and a scanned computer keeps its name. Purchases and saved views are unchanged, and no person is removed. What it adds, which edition an installation changes to, and who gets a scanned computer are only tested.
+10. **An update never makes or moves a pin, and ends just the agreed ones.** A pin is listed for your agreement if its installation goes or its purchase can no longer cover it. The only others that can be listed are per-person pins on computers that change user, when the seats would run out. That choice is only tested.
 11. **After a replacement, the old computer is gone, and its successor has each edition that either had, once, and no other.** The successor keeps its name and user. Every other computer and what's installed on it stays as it was, as does every person, program, purchase and saved view.
 12. **A replacement loses no pin.** Each edition that was pinned is still pinned to the same purchase, on the successor if it was on the old computer. No pin is made.
 
 Where the proofs stop:
 
-- They're about calls that return. They don't show that the code always ends, or never panics.
-- They end at the values that the views are given, and say nothing of what's drawn.
-- Rules 4, 5 and 9 to 12 are about edits that are accepted. Undo, Redo, the Data menu and **Start your own register** replace the whole register, pins included. The compiler checks that no other screen calls `store.replace_all`.
-- What rules 5 and 9 say of computers takes it that no computer's id can be handed out again, which is checked as it runs.
+- **The shortfall isn't proved to be the least possible.** Handing out the per-person seats in another way may cover more, by as much as rule 7 allows. Only Overview warns of that, so look there before you buy.
+- **Only a pin is proved to keep an installation with its purchase.** "Stays as it was" is about what you entered. Any other installation may move to another purchase, or lose its coverage, after an edit.
+- **Reading what you ask for, and drawing the answer, are only tested.** That includes reading a spreadsheet, and that a dialog passes on just the computers that you ticked and the pins that you agreed to lose, in an update or a departure.
+- **Undo, Redo, the Data menu and Start your own register aren't edits.** They replace the whole register, pins included. The compiler checks that no other screen calls `store.replace_all`.
+- The proofs don't show that a fair edit is accepted, or that the code always ends and never panics.
+- What rules 5 and 9 say of computers relies on a new computer never getting a listed one's id, which is checked as it runs.
+
+The claims are in site/src. engine/rules.stet states the rules of coverage, which are a claim on the `Coverage` that every screen reads. In register/, changes.stet states those about edits, inventory.stet those about imports, update.stet and update_pins.stet those about updates, and replacement.stet those about replacing.
 
 ## What's checked as it runs
 
@@ -102,10 +109,10 @@ Each edit, and each register that's read from storage or a backup, is refused if
 
 ## What's only tested
 
-- **Who gets the per-person seats.** A search chooses that. Its shortfall equals the least that an exact model finds, in generated offices of up to 20 people and after runs of edits to the sample. Its effort is limited, so it can fall short for a large program with overlapping purchases, and the page then warns as in rule 7. That happened in 6 of 200 deliberately hard offices of 200 people, with an N of at most 6. The warning can be real: in one such office from a larger draw, a better assignment covers 6 more.
-- That a search which says it tried every way has found the best, and that N isn't needlessly high, however the seats are divided into purchases.
+- **Who gets the per-person seats.** A search chooses that. Its shortfall equals the least that an exact model finds, in generated offices of up to 20 people and after runs of edits to the sample. Its effort is limited, so it can fall short for a large program with overlapping purchases, and the page then warns as in rule 7. It warned in 6 of 200 deliberately hard offices of 200 people. With many purchases it warns more often: in 3 of 20 offices with 150 people and 15 purchases, and in 11 of 20 with 1,000 people and 40 purchases. The warning can be real. One of those offices was shown 3 short when it could all be covered, and another 190 short when 167 was possible. An update can also fall short in a small office, until a reload (REVIEWS.md, bug 1).
+- That a search which says it tried every way has found the best, that its answer is forgotten when the program changes, and that N isn't needlessly high, however the seats are divided into purchases.
 - That saved assignments which might cover more are planned again when they're read.
-- That assignments stay where they are when there's no reason to move them. In generated offices of up to 6 people, putting any of those who were moved back as they were would break rule 1, cover fewer or use more seats, and nobody loses coverage just to free a seat. Some other plan might still move fewer.
+- That assignments stay where they are when there's no reason to move them. In generated offices of up to 6 people, putting any of those who were moved back as they were would break rule 1, cover fewer or use more seats, and nobody loses coverage just to free a seat. Some other plan might still move fewer. Those tests leave out edits that force an installation off its purchase, such as making its computer shared. Such an edit can needlessly uncover another installation (REVIEWS.md, bug 2).
 - That fair edits are accepted, that new records are added as entered, and what edits do to programs, people and views.
 - The totals for each program, the headline's sums of spare seats and of N, and the reasons that a pane gives.
 - All that the page draws, including the diagram, forecasts, the departure preview and saved views.
