@@ -61,3 +61,62 @@ These look deliberate, or README.md names them, but each could hurt a user.
 - Inventories with tabs, semicolons, quotes, inch marks, blank, short and long rows and a repeated column. An export with formula-like names and line breaks, read back as an update, changed nothing.
 - Backups cut short or doubled, restoring over one's own work and undoing that, two tabs replacing each other's computer, full storage, a saved view of a removed program, and odd names, seats and dates.
 - Size. With 40,000 installations of 2,000 programs, a reload took 10 s and an import's preview 6 s. With 1,300 purchases of one program, an edit took about 1 s. An import of 80,000 installations doesn't fit the browser's storage, and the page says that it wasn't saved.
+
+## 2027-01-08, second review, of commit 595d05f
+
+This one looked where the first didn't: what follows a failed save, two tabs, getting replaced work back, searches, and edits to purchases and pins. It found five bugs, each seen in the release build in Chromium. They're numbered on from the first review's, since README.md refers to those. The first three need a very large register.
+
+The *large inventory* below has the usual heading, and then `PC-c,User c,Program p,1` for each c from 0 to 999 and each p from 0 to 79. That's 80,000 installations, which don't fit the browser's storage. 70,000 do.
+
+### 4. Once the notice of a failed save is dismissed, later edits are lost without a word
+
+**Input.** In an empty register, import the large inventory. The page says "Your changes couldn't be saved on this device." Press **Dismiss**. Add the purchase Order 7, with 1,000 seats for Program 0, and press **Save**. Reload.
+
+**Right answer.** The purchase is saved, or the page says that it wasn't. The notice that she dismissed was about an earlier change.
+
+**What it did.** The dialog closes, Order 7 is in the table, and the shortfall falls from 80,000 to 79,000. There's no notice or message, and the reload doesn't ask. Afterward Order 7 is gone. Further edits are just as silent, so she could lose a day's work. The same happens in the small office when something else has filled the storage.
+
+### 5. After a failed save, Undo erases what another tab has saved
+
+**Input.** In an empty register, import the large inventory, which isn't saved. In a second tab, add the person Cy, which says "Person saved." Wait 20 s, and press **Undo** in the first tab.
+
+**Right answer.** Cy stays. README.md says that Undo lasts only until another tab's change, and the import is all that she asked to take back.
+
+**What it did.** Undo is still offered, and removes Cy from the saved register and from the second tab, without a word. The second tab can't undo that, and a reload doesn't bring Cy back.
+
+### 6. A slow edit overwrites what another tab saves meanwhile
+
+**Input.** Open two windows on the small office. In one, fill in **Add person** with Cy. In the other, paste an inventory of 1,000 computers, each with 40 of 2,000 programs, and press **Add to register**, which takes about 3 s. After 2 s, press **Save** in the first.
+
+**Right answer.** The register has both changes, or the page says which one wasn't saved. README.md lists two tabs at once as tested.
+
+**What it did.** It says "Person saved.", and then Cy is gone, with no notice and no Undo in that window. That happened in all three tries. Once, with 20,000 installations and 0.3 s between the presses, it was the import that was lost. In the small office the presses have to be within about 20 ms, which one person couldn't do.
+
+### 7. "Replace this register?" promises an undo that the page can take away
+
+**Input.** In an empty register, import `K1,Cy,Draw,2024`. Choose **Data**, **Load the sample office** and **Replace**. The question says "You can undo that until you close or reload this tab." Leave that tab open, and in a second one unpin Quill Office 2019 on RECEPTION. Go back to the first.
+
+**Right answer.** Undo brings her register back, or else the question doesn't promise that. She agrees to remove her only copy on the strength of that sentence. README.md gives the real limits, but the page doesn't.
+
+**What it did.** Undo is disabled, and her register is gone for good. The second tab can undo only the unpinning. It's also gone after 100 edits to the sample in the same tab. Restoring a backup and starting an empty register ask the same question.
+
+### 8. Searching for Shared finds no shared computer
+
+**Input.** In the sample office, type `Shared` in the search of Computers or of Installations.
+
+**Right answer.** The 3 computers, or the 7 installations, whose User column reads Shared. The search finds any other name in that column, and no filter picks out the shared ones.
+
+**What it did.** It says "No results". So does a search of Installations for `Uncovered`, which five rows show under Covered by, though there is a filter for that.
+
+### For the owner to decide
+
+- **A departure's preview doesn't always say who gets a seat.** Ann's only computer is covered by Named, one per-person seat, and is handed to Bo. The preview says "1 freed, 0 spare after", and lists nothing that takes the seat. Should it say that the seat goes to Bo?
+- **A difference that can't be seen makes another record in an import.** "Ann Lee" with a space, a no-break space and two spaces is three people, who need three per-person seats. A zero-width character after a listed computer's or program's name adds a second one. The preview counts them, and can't show why.
+- **An inventory that's cut off in its last cell is accepted.** A file that ends `Bo-desk,Bo,Draw,20` adds the edition 20, as Draw's newest. The preview lists the editions.
+
+### What else was tried, with nothing found
+
+- About 2,300 steps through the page, in runs of up to 25, in 109 random offices: adding, editing and removing purchases, pinning, unpinning, installing, uninstalling, removing computers, reordering editions, imports and reloads, with 445 pairs of Undo and Redo. No purchase was overused or unsuited, no pin moved, each forecast matched, and nothing moved needlessly while the earlier assignment was still allowed. In the 88 offices of up to 6 people, the shortfall was always the least that a separate exact model found.
+- Saving a view and exporting it, odd addresses, a refused change of edition, Ctrl+Z and Back with a dialog open, the keyboard in the list of computers, a departure whose heir another tab removes, and double clicks on dialogs' buttons at 15 screen sizes.
+- Killing the browser a second after a save, going Back to the page after another tab's edit, and restoring a backup over an unreadable register. Files with a byte order mark are read, and those in UTF-16 or Windows-1252, or with lone CRs, are refused with a reason.
+- Size, with purchases: up to 10,000 people, 900 purchases or 200 editions of a program. No edit took over 3 s.
