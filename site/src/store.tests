@@ -1,4 +1,7 @@
+import json
 import test_tabs { BrowserTab, css }
+import ./register/office
+import ./ui/register_menu { restore }
 import ./ui/steps { last_toast, open_small_office }
 
 with test_tabs
@@ -33,4 +36,69 @@ test "a dismissed notice comes back with each change that can't be saved" {
   expect not tab.is_visible(notice) and last_toast(tab) == "Person saved."
   tab.reload()
   expect people(tab) == ["A Ann", "B Bo", "C Cy", "D Di", "F Flo"]
+}
+
+// Every way of saving, and all that bears on the notice.
+type Step = add | remove | undo | redo | load_sample | start_empty | restore | dismiss | fill | free
+
+type Steps = List<Step> where it.size <= 12
+
+fn take_step(tab: BrowserTab, step: Step, name: Str) {
+  match step {
+    :add => add_person(tab, name)
+    :remove => {
+      tab.click("Computers")
+      if tab.count(css(".row-link")) > 0 {
+        tab.click(css("tbody tr:first-child .row-link"))
+        tab.click("Remove")
+      }
+
+      tab.click("People")
+    }
+    :undo => press_if_offered(tab, "Undo")
+    :redo => press_if_offered(tab, "Redo")
+    :load_sample | :start_empty => {
+      tab.click("Data")
+      tab.click(
+        if step == :load_sample { "Load the sample office" } else { "Start an empty register" }
+      )
+    }
+    :restore => restore(tab, json.encode(Register(office.small_office())))
+    :dismiss => if tab.is_visible(notice) { tab.click("Dismiss") }
+    :fill | :free => tab.set_storage_full(step == :fill)
+  }
+
+  press_if_offered(tab, "Replace")
+}
+
+fn press_if_offered(tab: BrowserTab, button: Str) {
+  if tab.is_visible(button) and tab.is_enabled(button) { tab.click(button) }
+}
+
+// The register that the tab is showing.
+fn shown(tab: BrowserTab) -> Text {
+  tab.click("Data")
+  tab.click("Download a backup")
+  tab.downloads().last()?.text() else panic("a backup was downloaded")
+}
+
+test "after any change, the notice shows just if the browser doesn't have that change" (
+  steps: Steps,
+) {
+  set_time_limit(120s)
+  tab = open_small_office("/people")
+  tab.set_storage_full(true)
+  add_person(tab, "Cy")
+  tab.click("Dismiss")
+  var before = shown(tab)
+  for at, step in steps {
+    take_step(tab, step, "Person {at}")
+    is_warned = tab.is_visible(notice)
+    after = shown(tab)
+    if after != before {
+      expect is_warned == (tab.stored(:unsent, "register") != after)
+    }
+
+    before = after
+  }
 }
