@@ -17,6 +17,7 @@ A first visit shows a sample office. **Start your own register** empties it and 
 - **People** has **Remove…**, which previews the seats that a departure frees and who gets them.
 - **Computers** has **Replace…**, which moves a computer's installations to its successor and removes it.
 - **Undo** takes back up to 100 changes, until a reload or another tab's change. **Data** downloads and restores backups.
+- If the browser can't save a change, a notice says so. Once dismissed, it comes back with each change that can't be saved, including Undo, Redo and replacing the whole register. The next save that works keeps them all.
 - If the saved register can't be read, the page offers it for download in place of the screens, and keeps it until you agree to replace it.
 
 ## Rules of coverage
@@ -123,6 +124,7 @@ Each edit, and each register that's read from storage or a backup, is refused if
 - An update's preview: its counts, lists and notes, the ticks, the agreement, and that hundreds of changes fit a phone.
 - **That a replacement is refused only if a computer is gone or a pin can't be kept,** and the reason that's given. Every pair of computers is compared with a model, in generated offices of up to 5 computers that are full of pins.
 - The dialog for replacing: its list, counts and forecast, what it does after another tab's change, and that it fits a phone.
+- That each change that the browser couldn't save brings the notice, in generated runs of changes and dismissals.
 - Saving, undo, two tabs at once, backups, reading a spreadsheet and export.
 
 To check it all, run `stet prove --thorough` and `stet test --thorough --scripts`.
@@ -136,4 +138,4 @@ To check it all, run `stet prove --thorough` and `stet test --thorough --scripts
 | store.stet | Storage and undo. |
 | ui/, forms/ | The screens and the dialogs. |
 
-It uses Stet's look, data_table, panes, sortable, undo, uploads, icons, avatar, dialog, toasts, tabs, menus, tooltips, shortcuts and MultiSelect. It leaves out SearchableSelect, which is for forms that are read when they're sent, since these forecast at each choice. Nothing here is a tree, code, a diff or a picture to zoom.
+It uses Stet's look, data_table, panes, sortable, undo, uploads, icons, avatar, dialog, toasts, tabs, menus, tooltips, shortcuts and MultiSelect. It leaves out SearchableSelect, which is for forms that are read when they're sent, since these forecast at each choice. It draws its own notice of a failed save, since the storage slot's doesn't come back once it's dismissed, and a toast couldn't be taken away when a save works. Nothing here is a tree, code, a diff or a picture to zoom.

@@ -14,16 +14,19 @@ import ./register/sample { sample_register }
 
 const storage_key = "register"
 
-// An undo after another tab's change would erase that change.
+// An undo after another tab's change would erase that change. The slot's own notice is left out,
+// since once it's dismissed it doesn't come back when the next save fails too.
 live saved = storage.slot(
   storage_key,
   sample_register(),
   from_text: read_register,
   area: :unsent,
+  shows_notice: false,
   on.outside_change: @history.clear(),
 )
 
 var history = History<Register>.new(max_steps: 100)
+var is_notice_dismissed = false
 
 pub live current = @saved.value
 pub live coverage = @current.coverage()
@@ -33,6 +36,7 @@ pub live people_by_name = sorted_people()
 pub live is_unreadable = @saved.is_unreadable
 pub live can_undo = @history.can_undo()
 pub live can_redo = @history.can_redo()
+pub live shows_unsaved_notice = @saved.has_failed and not @is_notice_dismissed
 
 // Makes a change, and says that it's `done` and what it did to coverage.
 pub fn try_change(change: Change, done: Str) fails Refusal {
@@ -56,10 +60,13 @@ pub fn make(change: Change, done: Str) {
   try_change(change, done) catch refusal { refuse(refusal.message()) }
 }
 
-// The slot has its own notice for a save that failed, which a toast would contradict.
+// Follows every save. If that failed, the notice says so, which a toast would contradict.
 pub fn announce(done: Str, kind: toasts.Kind = :info, duration: Duration = 5s) {
+  @is_notice_dismissed = false
   if not @saved.has_failed { toasts.show(done, kind: kind, duration: duration) }
 }
+
+pub fn dismiss_unsaved_notice() { @is_notice_dismissed = true }
 
 pub fn refuse(reason: Str) { toasts.show(reason, kind: :error, duration: 10s) }
 

@@ -1,7 +1,6 @@
 import json
-import test_tabs { BrowserTab, css }
+import test_tabs { BrowserTab, css, role }
 import ./register/office
-import ./ui/register_menu { restore }
 import ./ui/steps { last_toast, open_small_office }
 
 with test_tabs
@@ -47,13 +46,13 @@ fn take_step(tab: BrowserTab, step: Step, name: Str) {
   match step {
     :add => add_person(tab, name)
     :remove => {
-      tab.click("Computers")
+      tab.click(role(:link, "Computers"))
       if tab.count(css(".row-link")) > 0 {
         tab.click(css("tbody tr:first-child .row-link"))
         tab.click("Remove")
       }
 
-      tab.click("People")
+      tab.click(role(:link, "People"))
     }
     :undo => press_if_offered(tab, "Undo")
     :redo => press_if_offered(tab, "Redo")
@@ -63,8 +62,13 @@ fn take_step(tab: BrowserTab, step: Step, name: Str) {
         if step == :load_sample { "Load the sample office" } else { "Start an empty register" }
       )
     }
-    :restore => restore(tab, json.encode(Register(office.small_office())))
-    :dismiss => if tab.is_visible(notice) { tab.click("Dismiss") }
+    :restore => {
+      tab.add_file("backup.json", "application/json", json.encode(Register(office.small_office())))
+      tab.click("Data")
+      tab.click("Restore a backup…")
+      tab.type(css("input[type=file]"), "backup.json")
+    }
+    :dismiss => if tab.is_visible(notice) { tab.click(css("[role=alert] button", text: "Dismiss")) }
     :fill | :free => tab.set_storage_full(step == :fill)
   }
 

@@ -42,9 +42,18 @@ pub view Layout(children: view()) {
       <Tools/>
     </header>
     if store.is_unreadable { <UnreadableRegister/> } else { children() }
+    if store.shows_unsaved_notice { <UnsavedNotice/> }
     <dialog.ConfirmDialog/>
     <toasts.ToastList/>
     <tooltips.Tooltips/>
+  </div>
+}
+
+// As a popover, it's above even a pane that fills a phone.
+view UnsavedNotice() {
+  <div class="unsaved" popover="manual" open role="alert">
+    <span>"Your changes couldn't be saved on this device."</span>
+    <button class="link" on.click={store.dismiss_unsaved_notice()}>"Dismiss"</button>
   </div>
 }
 

@@ -5,7 +5,7 @@ import ./steps { open_small_office }
 
 with test_tabs
 
-pub fn restore(tab: BrowserTab, backup: Str) {
+fn restore(tab: BrowserTab, backup: Str) {
   tab.add_file("backup.json", "application/json", backup)
   tab.click("Data")
   tab.click("Restore a backup…")
