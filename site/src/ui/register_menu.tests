@@ -62,6 +62,39 @@ test "one's own work is only replaced after asking, and can be brought back" {
   expect steps.rows(tab).size == 2
 }
 
+fn ask_to_replace(tab: BrowserTab, way: Str) {
+  if way == "Restore a backup…" {
+    restore(tab, json.encode(Register(Records {})))
+  } else {
+    tab.click("Data")
+    tab.click(way)
+  }
+}
+
+const ways_to_replace: List<Text> = [
+  "Load the sample office",
+  "Start an empty register",
+  "Restore a backup…",
+]
+
+test "the question gives each limit of its undo, and advises a backup" {
+  way = each(ways_to_replace)
+  tab = open_small_office("/people")
+  before = tab.stored(:unsent, "register")
+  ask_to_replace(tab, way)
+  expect tab.texts(css("dialog p")) == [
+    "Everything in it now is removed. You can undo that until you close or reload this tab, make a change in another tab, or make 100 more changes. To be safe, cancel and download a backup first, from the Data menu.",
+  ]
+  tab.click("Cancel")
+  expect tab.stored(:unsent, "register") == before and tab.is_disabled("Undo")
+
+  ask_to_replace(tab, way)
+  tab.click("Replace")
+  expect tab.stored(:unsent, "register") != before
+  tab.click("Undo")
+  expect tab.stored(:unsent, "register") == before
+}
+
 test "the page says when it can't read what was saved" {
   tab = open_tab("/")
   tab.store(:unsent, "register", "[]")
