@@ -1,5 +1,5 @@
 import json
-import test_tabs { BrowserTab, css, open_tab }
+import test_tabs { BrowserTab, css, open_tab, wait }
 import ../register/office { flex, on_lobby }
 import ./steps { open_small_office }
 
@@ -93,6 +93,47 @@ test "the question gives each limit of its undo, and advises a backup" {
   expect tab.stored(:unsent, "register") != before
   tab.click("Undo")
   expect tab.stored(:unsent, "register") == before
+}
+
+// What may happen after a replacement, and the words by which the question would warn of it.
+table Event           | warning: Str {
+  reload              | "reload this tab"
+  change_elsewhere    | "a change in another tab"
+  hundred_changes     | "100 more changes"
+  ninety_nine_changes | "99 more changes"
+  look_elsewhere      | "open another tab"
+  other_screen        | "leave this screen"
+  long_wait           | "a day"
+}
+
+fn add_people(tab: BrowserTab, count: Int) {
+  for number in 0..count {
+    tab.click("Add person")
+    tab.type("Name", "Person {number}")
+    tab.click("Save")
+  }
+}
+
+test "the old register can be brought back after just those events that the question doesn't name" {
+  set_time_limit(120s)
+  event = each(Event.all)
+  tab = open_small_office("/people")
+  before = tab.stored(:unsent, "register")
+  ask_to_replace(tab, "Start an empty register")
+  is_named = tab.has_text(css("dialog"), event.warning)
+  tab.click("Replace")
+  match event {
+    :reload => tab.reload()
+    :change_elsewhere => add_people(open_tab("/people"), 1)
+    :hundred_changes => add_people(tab, 100)
+    :ninety_nine_changes => add_people(tab, 99)
+    :look_elsewhere => open_tab("/").close()
+    :other_screen => tab.click("Purchases")
+    :long_wait => wait(24h)
+  }
+
+  while tab.is_enabled("Undo") { tab.click("Undo") }
+  expect (tab.stored(:unsent, "register") == before) == not is_named
 }
 
 test "the page says when it can't read what was saved" {
