@@ -16,7 +16,7 @@ A first visit shows a sample office. **Start your own register** empties it and 
 - **Uncovered** is a saved view of what's left. You can save your own views, and export any as CSV.
 - **People** has **Remove…**, which previews the seats that a departure frees and who gets them.
 - **Computers** has **Replace…**, which moves a computer's installations to its successor and removes it.
-- **Undo** takes back up to 100 changes, until a reload or another tab's change. **Data** downloads and restores backups.
+- **Undo** takes back up to 100 changes, until the tab is closed or reloaded, or another tab makes a change. **Data** downloads and restores backups. Before your own register is replaced, the page gives those limits and advises a backup.
 - If the browser can't save a change, a notice says so. Once dismissed, it comes back with each change that can't be saved, including Undo, Redo and replacing the whole register. The next save that works keeps them all.
 - If the saved register can't be read, the page offers it for download in place of the screens, and keeps it until you agree to replace it.
 

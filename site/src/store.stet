@@ -13,6 +13,7 @@ import ./register/register { Register, read_register }
 import ./register/sample { sample_register }
 
 const storage_key = "register"
+pub const most_undos = 100
 
 // An undo after another tab's change would erase that change. The slot's own notice is left out,
 // since once it's dismissed it doesn't come back when the next save fails too.
@@ -25,7 +26,7 @@ live saved = storage.slot(
   on.outside_change: @history.clear(),
 )
 
-var history = History<Register>.new(max_steps: 100)
+var history = History<Register>.new(max_steps: most_undos)
 var is_notice_dismissed = false
 
 pub live current = @saved.value

@@ -55,7 +55,7 @@ fn what_would_be_lost() -> Text? {
   if store.is_unreadable {
     "The register that couldn't be read is removed, and you can't undo that."
   } else if store.records != Records {} and store.records != sample_register().records {
-    "Everything in it now is removed. You can undo that until you close or reload this tab."
+    "Everything in it now is removed. You can undo that until you close or reload this tab, make a change in another tab, or make {store.most_undos} more changes. To be safe, cancel and download a backup first, from the Data menu."
   } else {
     none
   }
