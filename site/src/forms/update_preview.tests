@@ -6,7 +6,7 @@ import ../register/office {
 }
 import ../register/records { Seats }
 import ../register/register { Register }
-import ../ui/steps { open_register, open_small_office }
+import ../ui/steps { open_imported, open_register, open_small_office }
 
 with test_tabs
 
@@ -265,4 +265,32 @@ test "hundreds of changes fit a phone, can be read to the end, and can all be ti
   // Named and Flex each take one of the upgraded installations.
   expect steps.last_toast(tab)
     == "Register updated. 2 installations moved to another purchase. 198 installations lost coverage. The shortfall went from 1 to 398."
+}
+
+test "swapping computers like for like leaves the shortfall as it was" {
+  tab = open_imported(
+    "/installations",
+    ["Bo-desk,Bo,Draw,2024", "Ann-desk,Ann,Draw,2024", "Ann-laptop,Ann,Draw,2024"],
+    [("Named", :per_person)],
+  )
+  start_update(tab, [
+    "Bo-desk,Bo,Draw,2024", "Ann-desk2,Ann,Draw,2024", "Ann-laptop2,Ann,Draw,2024",
+  ])
+  tab.click("Tick all")
+  expect notes(tab).last() == "The shortfall stays at 1."
+  tab.click("Update register")
+  for _ in 0..2 {
+    tab.click("Installations")
+    expect steps.rows(tab).sorted() == [
+      "Draw 2024 | Ann-desk2 | Ann | Named",
+      "Draw 2024 | Ann-laptop2 | Ann | Named",
+      "Draw 2024 | Bo-desk | Bo | Uncovered",
+    ]
+    tab.click("Overview")
+    expect tab.texts(css(".overview > header hgroup > *")) == [
+      "1 installation has no license",
+      "That's after moving flexible licenses around to make room.",
+    ]
+    tab.reload()
+  }
 }
