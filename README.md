@@ -26,6 +26,7 @@ A first visit shows a sample office. **Start your own register** empties it and 
 - **A per-person seat covers all of one person's computers, and never a shared one.**
 - **An edit that would break a pin is refused,** with the reason, unless it's a departure or an update in which you agree to lose that pin. A pinned per-person seat goes with a computer that's handed on, away from the first person's other computers. Uninstalling ends a pin.
 - **The page covers as many installations as it can,** so a per-person seat may move to someone with more computers. Pin what has to stay. Assignments are otherwise left alone, unless moving them frees a seat.
+- **After any edit, a small office's shortfall is the least possible,** and no office's is higher than a reload would show.
 - **Licenses don't expire.** Remove a subscription when it ends.
 - **There's no exact solver.** Where a better assignment may exist, the page warns that it "might cover up to N more".
 
@@ -110,8 +111,9 @@ Each edit, and each register that's read from storage or a backup, is refused if
 
 ## What's only tested
 
-- **Who gets the per-person seats.** A search chooses that. Its shortfall equals the least that an exact model finds, in generated offices of up to 20 people and after runs of edits to the sample. Its effort is limited, so it can fall short for a large program with overlapping purchases, and the page then warns as in rule 7. It warned in 6 of 200 deliberately hard offices of 200 people. With many purchases it warns more often: in 3 of 20 offices with 150 people and 15 purchases, and in 11 of 20 with 1,000 people and 40 purchases. The warning can be real. One of those offices was shown 3 short when it could all be covered, and another 190 short when 167 was possible. An update can also fall short in a small office, until a reload (REVIEWS.md, bug 1).
+- **Who gets the per-person seats.** A search chooses that. Its shortfall equals the least that an exact model finds, in generated offices of up to 20 people, and after runs of every kind of edit to the sample and to offices of up to 6. Its effort is limited, so it can fall short for a large program with overlapping purchases, and the page then warns as in rule 7. It warned in 6 of 200 deliberately hard offices of 200 people. With many purchases it warns more often: in 3 of 20 offices with 150 people and 15 purchases, and in 11 of 20 with 1,000 people and 40 purchases. The warning can be real. One of those offices was shown 3 short when it could all be covered, and another 190 short when 167 was possible.
 - That a search which says it tried every way has found the best, that its answer is forgotten when the program changes, and that N isn't needlessly high, however the seats are divided into purchases.
+- **That a reload never lowers the shortfall,** or moves anything. That's checked after each edit of those runs, and in three offices of 200 people whose search is cut short.
 - That saved assignments which might cover more are planned again when they're read.
 - That assignments stay where they are when there's no reason to move them. In generated offices of up to 6 people, putting any of those who were moved back as they were would break rule 1, cover fewer or use more seats, and nobody loses coverage just to free a seat. Some other plan might still move fewer. Those tests leave out edits that force an installation off its purchase, such as making its computer shared. Such an edit can needlessly uncover another installation (REVIEWS.md, bug 2).
 - That fair edits are accepted, that new records are added as entered, and what edits do to programs, people and views.

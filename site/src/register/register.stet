@@ -1,11 +1,11 @@
 // The register is what's saved: the records, and the assignments that were last worked out.
 import json { Json }
 import ../engine/planner
-import ../engine/terms { Problem }
+import ../engine/terms { License, Need }
 import ./changes { Change }
 import ./coverage { Assignments, Coverage, Searched }
-import ./problem { position_of, problem_of }
-import ./records { ProgramId, Records }
+import ./problem { license_of, need_of, position_of, problem_of }
+import ./records { InstallationId, ProgramId, PurchaseId, Records }
 import ./refusals { Refusal, pins_can_be_kept, refusal }
 
 // The assignments are kept so that an installation stays with its purchase until there's a reason
@@ -124,14 +124,26 @@ fn Register.replan(edit self, programs: [ProgramId]) {
   }
 }
 
+// All that one program's plan depends on. The ids count, since a plan says nothing of new records,
+// however like the old ones they are.
+data Part { licenses: List<(PurchaseId, License)> = [], needs: List<(InstallationId, Need)> = [] }
+
 fn changed_programs(before: Records, after: Records) -> List<ProgramId> {
-  (was, now) = (problem_of(before), problem_of(after))
-  after.programs.keys().filter(program => part_for(was, program) != part_for(now, program))
+  (was, now) = (parts_of(before), parts_of(after))
+  after.programs.keys().filter(program => was.get(program) != now.get(program))
 }
 
-fn part_for(problem: Problem, program: ProgramId) -> Problem {
-  Problem {
-    licenses: problem.licenses.filter(license => license.program == Int(program)),
-    needs: problem.needs.filter(need => need.program == Int(program)),
+fn parts_of(records: Records) -> Map<ProgramId, Part> {
+  var parts = Map<ProgramId, Part>()
+  for id, purchase in records.purchases {
+    edit part = parts.get_or_insert(purchase.software.program, Part {})
+    part.licenses.push((id, license_of(records, purchase)))
   }
+
+  for id, installation in records.installations {
+    edit part = parts.get_or_insert(installation.software.program, Part {})
+    part.needs.push((id, need_of(records, id)))
+  }
+
+  parts
 }
