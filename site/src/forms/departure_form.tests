@@ -1,6 +1,6 @@
 import test_tabs { css, open_tab, role }
 import ../register/office { draw_2024, flex, lobby, named, on_ann_desk, on_ann_laptop }
-import ../ui/steps { last_toast, open_small_office }
+import ../ui/steps { last_toast, open_imported, open_small_office }
 
 with test_tabs
 
@@ -54,4 +54,21 @@ test "the preview closes if another tab removes the person first" {
   second.click("Remove…")
   second.click("Remove person")
   expect first.count(css("dialog")) == 0 and steps.rows(first).size == 1
+}
+
+test "a computer that becomes shared doesn't take another's seat" {
+  tab = open_imported(
+    "/people",
+    ["Ann-desk,Ann,Draw,2024", "Lobby,,Draw,2024"],
+    [("Named", :per_person), ("Box", :per_machine)],
+  )
+  tab.click("Ann")
+  tab.click("Remove…")
+  tab.type(role(:field, "Ann-desk"), "Keep as it is, shared")
+  expect tab.texts(css(".shifts li > *")) == ["Draw 2024 on Ann-desk", "Loses coverage"]
+  tab.click("Remove person")
+  expect last_toast(tab).ends_with("The shortfall went from 0 to 1.")
+  tab.click("Installations")
+  expect steps.rows(tab)
+    == ["Draw 2024 | Ann-desk | Shared | Uncovered", "Draw 2024 | Lobby | Shared | Box"]
 }

@@ -1,5 +1,6 @@
 import json
 import test_tabs { BrowserTab, css, open_tab, role }
+import ../register/inventory { Line }
 import ../register/office {
   ann_desk, ann_laptop, bo, bo_desk, flex, lobby, named, old_box, on_ann_desk, on_ann_laptop,
   on_lobby,
@@ -98,6 +99,53 @@ test "a program that was entered on both computers no longer counts twice" {
   ]
   tab.click("Replace computer")
   expect tab.texts(css("aside li > div")) == ["Write 9", "Draw 2024"]
+}
+
+// Each installation's edition, computer, user and purchase.
+fn installed(tab: BrowserTab) -> List<Text> {
+  tab.click(role(:link, "Installations"))
+  steps.rows(tab).sorted()
+}
+
+test "an installation that can no longer use its seat is the only one that's affected" {
+  tab = open_dialog(ann_laptop)
+  choose(tab, "Lobby · Shared")
+  tab.click("Replace computer")
+  others: List<Text> = [
+    "Draw 2020 | Ann-desk | Ann | Named",
+    "Draw 2020 | Lobby | Shared | Old",
+    "Draw 2024 | Bo-desk | Bo | Flex",
+  ]
+  expect last_toast(tab)
+    == "Ann-laptop was replaced by Lobby. 1 installation lost coverage. The shortfall went from 0 to 1."
+  expect installed(tab) == others + ["Draw 2024 | Lobby | Shared | Uncovered"]
+
+  tab.click("Undo")
+  tab.visit("/computers?open={Int(ann_laptop)}")
+  tab.click("Edit")
+  tab.type("Used by", "Nobody (shared)")
+  tab.click("Save")
+  expect installed(tab) == (others + ["Draw 2024 | Ann-laptop | Shared | Uncovered"]).sorted()
+}
+
+fn importing_2024(computer: Str, user: Str) -> Change {
+  :add_inventory([Line { computer, user, program: "Draw", edition: "2024" }])
+}
+
+test "two installations that become one keep the purchase that only one had" {
+  tab = open_dialog(bo_desk, [importing_2024("Cy-desk", "Cy"), importing_2024("Bo-new", "Bo")])
+  choose(tab, "Bo-new · Bo")
+  tab.click("Replace computer")
+  expect last_toast(tab) == "Bo-desk was replaced by Bo-new. The shortfall went from 2 to 1."
+  expect installed(tab)[3..]
+    == ["Draw 2024 | Bo-new | Bo | Flex", "Draw 2024 | Cy-desk | Cy | Uncovered"]
+}
+
+test "if the one that remains can't keep that purchase, the page says that it lost coverage" {
+  tab = open_dialog(ann_laptop, [importing_2024("Lobby", "")])
+  choose(tab, "Lobby · Shared")
+  tab.click("Replace computer")
+  expect last_toast(tab) == "Ann-laptop was replaced by Lobby. 1 installation lost coverage."
 }
 
 test "a computer with no installations is replaced too" {
