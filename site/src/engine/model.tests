@@ -6,7 +6,10 @@ import ./terms { License, Need, Problem }
 // The seats that are taken of each license.
 type Taken = List<Int>
 
-pub fn least_shortfall(office: Problem) -> Int {
+pub fn least_shortfall(office: Problem) -> Int { least_shortfall_and_seats(office).0 }
+
+// The seats are the fewest that reach that shortfall.
+pub fn least_shortfall_and_seats(office: Problem) -> (Int, Int) {
   var by_user = Map<Int, List<Need>>(), groups = List<List<Need>>()
   for wanted in office.needs {
     match wanted.user {
@@ -30,7 +33,7 @@ pub fn least_shortfall(office: Problem) -> Int {
     least = next
   }
 
-  least.values().min() else panic("the test's pins have to fit")
+  least.map((taken, short) => (short, taken.sum())).min() else panic("the test's pins have to fit")
 }
 
 fn try_each_way(licenses: [License], own: [Need], chosen: [Size?], edit ways: Map<Taken, Int>) {
@@ -73,7 +76,7 @@ fn keep_least(edit least: Map<Taken, Int>, taken: Taken, short: Int) {
 test "the model agrees with answers worked out by hand" {
   licenses: List<License> = [people(1), machines(1)]
   var office = Problem { licenses, needs: [need(user: 1), need(user: 2), need(user: 2), need()] }
-  expect least_shortfall(office) == 1
+  expect least_shortfall_and_seats(office) == (1, 2)
   office.needs[0].pin = 0
   expect least_shortfall(office) == 2
 }

@@ -114,7 +114,7 @@ fn swapping(records: Records, swapped: [ComputerId], name: Str) -> Update {
 }
 
 // One of the engine's example offices, with a computer for each installation.
-fn register_of(example: Problem) -> Register {
+pub fn register_of(example: Problem) -> Register {
   var records = Records {}, users = Map<Int, PersonId>()
   program = ProgramId(records.new_id())
   used = example.needs.map(it => it.edition) + example.licenses.map(it => it.edition)
@@ -152,7 +152,7 @@ fn covering(register: Register) -> Map<InstallationId, PurchaseId?> {
 }
 
 // Draws changes one after another, and checks each that's accepted.
-fn check_a_run(seed: u64, start: Register, steps: Int, check: fn(Register, Change, Register)) {
+pub fn check_a_run(seed: u64, start: Register, steps: Int, check: fn(Register, Change, Register)) {
   var dice = random.new(seed), register = copy start
   for step in 0..steps {
     change = draw_change(edit dice, register, "New {step}") else continue
