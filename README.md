@@ -26,6 +26,7 @@ A first visit shows a sample office. **Start your own register** empties it and 
 - **A per-person seat covers all of one person's computers, and never a shared one.**
 - **An edit that would break a pin is refused,** with the reason, unless it's a departure or an update in which you agree to lose that pin. A pinned per-person seat goes with a computer that's handed on, away from the first person's other computers. Uninstalling ends a pin.
 - **The page covers as many installations as it can,** so a per-person seat may move to someone with more computers. Pin what has to stay. Assignments are otherwise left alone, unless moving them frees a seat.
+- **An edit leaves alone what it didn't touch.** If just as many can be covered while every untouched installation keeps its purchase, none of those loses coverage, and none moves unless that frees a seat. Covering more still comes first. An edit touches an installation if it changes its computer, edition, user or pin, or the purchase that covered it. Those keep their purchases too, if they all can.
 - **After any edit, a small office's shortfall is the least possible,** and no office's is higher than a reload would show.
 - **Licenses don't expire.** Remove a subscription when it ends.
 - **There's no exact solver.** Where a better assignment may exist, the page warns that it "might cover up to N more".
@@ -64,6 +65,7 @@ An import with **Add only**, which is the default, adds what the register lacks,
 **Replace…** in a computer's pane moves all of its installations to a successor, which is any other listed computer, and removes it. One Undo takes back the whole replacement.
 
 - **The successor keeps its name and its user, and has each edition that either computer had, once.** An edition that both had becomes one installation, and different editions of a program stay side by side.
+- **If only one of two that become one was covered, the one that remains counts as having had that purchase.** The message afterward counts it if it then moves or loses coverage.
 - **Nothing else in the records changes.** The old computer's user stays in People, even with no computer left. Coverage is worked out again, as after any edit.
 - **The dialog counts the old computer's installations,** as those that would move and those that the successor already has, and shows the shortfall before and after.
 - **If another tab removes either computer, nothing is replaced.** If it renames the chosen successor, you choose again, and if it edits the old computer, you open the dialog again.
@@ -115,7 +117,8 @@ Each edit, and each register that's read from storage or a backup, is refused if
 - That a search which says it tried every way has found the best, that its answer is forgotten when the program changes, and that N isn't needlessly high, however the seats are divided into purchases.
 - **That a reload never lowers the shortfall,** or moves anything. That's checked after each edit of those runs, and in three offices of 200 people whose search is cut short.
 - That saved assignments which might cover more are planned again when they're read.
-- That assignments stay where they are when there's no reason to move them. In generated offices of up to 6 people, putting any of those who were moved back as they were would break rule 1, cover fewer or use more seats, and nobody loses coverage just to free a seat. Some other plan might still move fewer. Those tests leave out edits that force an installation off its purchase, such as making its computer shared. Such an edit can needlessly uncover another installation (REVIEWS.md, bug 2).
+- That assignments stay where they are when there's no reason to move them. In generated offices of up to 6 people, putting any of those who were moved back as they were would break rule 1, cover fewer or use more seats, and nobody loses coverage just to free a seat. Some other plan might still move fewer.
+- **That an edit leaves alone what it didn't touch.** After each edit in runs of every kind, to the sample and to offices of up to 6 people, an exact model says whether that was possible, and with how few seats. The same limited search decides it on the page, so a large program with overlapping purchases could miss a way to leave them alone.
 - That fair edits are accepted, that new records are added as entered, and what edits do to programs, people and views.
 - The totals for each program, the headline's sums of spare seats and of N, and the reasons that a pane gives.
 - All that the page draws, including the diagram, forecasts, the departure preview and saved views.
@@ -135,7 +138,7 @@ To check it all, run `stet prove --thorough` and `stet test --thorough --scripts
 
 | In site/src/ | |
 |-|-|
-| engine/ | Licenses and installations as numbers. planner.stet proposes an assignment, moves.stet takes back its needless moves, and the proved settle.stet decides. prices.stet proposes prices, from which the proved floor.stet works out a shortfall that can't be beaten. |
+| engine/ | Licenses and installations as numbers. planner.stet proposes an assignment, holds.stet says who should stay put, moves.stet takes back needless moves, and the proved settle.stet decides. prices.stet proposes prices, from which the proved floor.stet works out a shortfall that can't be beaten. |
 | register/ | The records, the changes to them, and what's worked out from them. Like the engine, it has no vars or views. |
 | store.stet | Storage and undo. |
 | ui/, forms/ | The screens and the dialogs. |

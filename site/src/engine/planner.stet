@@ -1,10 +1,11 @@
 // Works out what to wish for: as much covered as can be, with as little moved as that allows.
 // Nothing here is proved, since settle.stet has the last word.
-import ./bundles { Bundle }
+import ./bundles { Bundle, Choice }
+import ./holds { Contact, holds, seats_taken }
 import ./matching
 import ./moves { take_back_needless }
 import ./prices { Market }
-import ./terms { Assignment, License, Problem }
+import ./terms { Assignment, License, Need, Problem }
 
 // Either the search tried every way, or the best plan might cover `doubt` more, which is usually 0.
 pub type Outcome = tried_all(least_shortfall: Int) | within(doubt: Int)
@@ -14,20 +15,83 @@ pub fn replan(
   problem: Problem,
   program: Int,
   edit wishes: Assignment,
+  contacts: [Contact],
   effort: Int = bundles.usual_effort,
 ) -> Outcome {
-  earlier = copy wishes
-  open = follow_pins(problem, program, edit wishes)
-  rest = without_pins(problem, program, open)
-  choice = bundles.choose(rest, effort)
-  plan = revise(rest, choice.bundles, open.map(at => wishes[at]))
-  for index, at in open { wishes[at] = plan[index] }
-  stay_in_held_seats(problem, earlier, edit wishes)
-  if choice.is_exhaustive {
-    :tried_all(choice.floor)
-  } else {
-    :within(uncovered(plan) - choice.floor)
+  var own = List<Size>()
+  for at, need in problem.needs {
+    if need.program == program { own.push(at) }
   }
+
+  part = Problem { licenses: problem.licenses, needs: own.map(at => problem.needs[at]) }
+  earlier = own.map(at => wishes[at])
+  free = Search(part, program, effort)
+  var plan = free.plan_from(earlier)
+
+  // The search doesn't know who had which seat, so it may disturb some for no gain. Then the plan
+  // starts with everyone held in place, and lets go only as far as that's worth it.
+  ways = holds(part, earlier, own.map(at => contacts[at]))
+  if ways is [tightest, ..] and not keeps(plan, tightest) {
+    var calm = Search(pinned(part, tightest), program, effort).plan_from(earlier)
+    for pins in ways[1..] {
+      looser = Search(pinned(part, pins), program, effort)
+      calm = looser.improve(calm, looser.plan_from(earlier))
+    }
+
+    plan = free.improve(calm, plan)
+  }
+
+  for index, at in own { wishes[at] = plan[index] }
+  if free.choice.is_exhaustive {
+    :tried_all(free.choice.floor)
+  } else {
+    :within(uncovered(plan) - free.choice.floor)
+  }
+}
+
+fn keeps(plan: [Size?], pins: [Size?]) -> Bool {
+  for at, pin in pins {
+    if pin is not none and plan[at] != pin { return false }
+  }
+
+  true
+}
+
+fn pinned(problem: Problem, pins: [Size?]) -> Problem {
+  needs = List.filled_by(pins.size, at => Need { ..problem.needs[at], pin: pins[at] })
+  Problem { licenses: problem.licenses, needs }
+}
+
+// The best bundles that were found for one program's needs. `decided` is what follows from the
+// pins, `open` has the other needs' positions, and `rest` is those needs and the seats left for
+// them.
+data Search {
+  problem: Problem,
+  decided: Assignment,
+  open: List<Size>,
+  rest: Problem,
+  choice: Choice,
+}
+
+fn Search.new(take problem: Problem, program: Int, effort: Int) -> Search {
+  var decided = problem.needs.map(need => need.pin)
+  open = follow_pins(problem, program, edit decided)
+  rest = without_pins(problem, program, open)
+  Search { choice: bundles.choose(rest, effort), problem, decided, open, rest }
+}
+
+fn Search.plan_from(self, previous: [Size?]) -> Assignment {
+  var plan = copy @decided
+  revised = revise(@rest, @choice.bundles, @open.map(at => previous[at]))
+  for index, at in @open { plan[at] = revised[index] }
+  stay_in_held_seats(@problem, previous, edit plan)
+  plan
+}
+
+// Takes this search's `own` plan if that covers more, and otherwise only frees what seats it can.
+fn Search.improve(self, plan: Assignment, own: Assignment) -> Assignment {
+  next = if uncovered(own) < uncovered(plan) { own } else { @plan_from(plan) }
+  if is_worth_moving(@problem, plan, next) { next } else { plan }
 }
 
 // The prices from which floor.stet is likeliest to show that a program's shortfall can't be less.
@@ -105,13 +169,10 @@ fn without_pins(problem: Problem, program: Int, open: [Size]) -> Problem {
 
 // Other programs' licenses stay in the list with no seats, so that positions don't change.
 fn unpinned_seats(problem: Problem, program: Int) -> List<License> {
+  taken = seats_taken(problem, problem.needs.map(need => need.pin))
   var licenses = copy problem.licenses
   for at, edit license in licenses {
-    license.seats = if license.program == program {
-      license.seats - problem.pinned_seats(at)
-    } else {
-      0
-    }
+    license.seats = if license.program == program { license.seats - taken[at] } else { 0 }
   }
 
   licenses

@@ -3,7 +3,6 @@ import ./examples { crowded_office, machines, need, people, tangled_office }
 import ./floor { shortfall_floor }
 import ./model { least_shortfall }
 import ./settle { settle }
-import ./terms { Need }
 
 fn planned(
   licenses: [License],
@@ -14,7 +13,7 @@ fn planned(
   problem = Problem { licenses, needs }
   if problem.bad_pin() is not none { panic("the test's pins have to fit") }
   var wishes: Assignment = previous + List<Size?>.filled(needs.size - previous.size, none)
-  outcome = replan(problem, 1, edit wishes, effort)
+  outcome = replan(problem, 1, edit wishes, needs.map(_ => Contact.untouched), effort)
   plan = settle(problem, wishes).assignment
   short = uncovered(plan)
   if outcome is :tried_all(least) { return (plan, short - least) }
@@ -52,6 +51,11 @@ test "making room moves nobody who could have stayed" {
 
 test "a newcomer doesn't take the seat of someone who has one" {
   expect planned([machines(1)], [need(), need()], previous: [none, 0]).0 == [none, 0]
+}
+
+test "nor does one whose own seat has gone to a pin" {
+  needs = [need(), need(), need(pin: 0)]
+  expect planned([machines(1), machines(1)], needs, previous: [0, 1]).0 == [none, 1, 0]
 }
 
 test "handing out a freed seat doesn't cost a colleague theirs" {

@@ -34,7 +34,9 @@ pub view DepartureForm(person: PersonId, name: Str, on.close) {
         on.choose={@fates[id] = value}
       />
     }
-    if @after is some(after) { <Preview person={person} after={after}/> }
+    if @after is some(after) {
+      <Preview person={person} change={@change} after={after}/>
+    }
     if not @pins.is_empty() {
       <label>
         <input
@@ -81,9 +83,9 @@ view FateField(id: ComputerId, name: Str, person: PersonId, fate: Fate, on.choos
   </label>
 }
 
-view Preview(person: PersonId, after: Coverage) {
+view Preview(person: PersonId, change: Change, after: Coverage) {
   live released = freed_by(person, store.coverage, after)
-  live effect = Impact(store.coverage, after)
+  live effect = Impact(change, store.coverage, after)
 
   <section class="freed">
     <h3>"What this frees"</h3>

@@ -67,15 +67,18 @@ fn draw_change(edit dice: Rng, register: Register, name: Str) -> Change? {
       },
     ])
     23 | 24 => {
-      line = Line {
-        computer: records.computers[computer].name,
-        user: records.people[person].name,
-        program: records.programs[program].name,
-        edition: records.edition_name(software),
+      var lines = List<Line>()
+      for _ in 0..1 + dice.below(4) {
+        lines.push(Line {
+          computer: records.computers[try pick(edit dice, records.computers.keys())].name,
+          user: records.person_name(pick(edit dice, records.people.keys())),
+          program: records.programs[program].name,
+          edition: records.edition_name(try pick(edit dice, records.newest_first(program))),
+        })
       }
 
       ticked = try pick(edit dice, records.computers.keys())
-      agreed(Update { lines: [line], ticked: Set.of([ticked]) }, register)
+      agreed(Update { lines, ticked: Set.of([ticked]) }, register)
     }
     25 | 26 => replacing(
       computer,

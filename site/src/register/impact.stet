@@ -1,4 +1,6 @@
 // What a change does to coverage.
+import ./changes { Change }
+import ./contacts { inherited }
 import ./coverage { Coverage }
 import ./records { InstallationId, PurchaseId }
 
@@ -8,11 +10,13 @@ pub data Shift { key installation: InstallationId, from: PurchaseId?, to: Purcha
 // `shifts` is only about installations that are there both before and after.
 pub data Impact { shifts: List<Shift>, short_before: Int, short_after: Int }
 
-pub fn Impact.new(before: Coverage, after: Coverage) -> Impact {
+pub fn Impact.new(change: Change, before: Coverage, after: Coverage) -> Impact {
+  heirs = inherited(change, before.records, id => before.purchase_for(id))
   var shifts = List<Shift>()
   for installation, _ in after.records.installations {
     if not before.records.installations.has(installation) { continue }
-    (from, to) = (before.purchase_for(installation), after.purchase_for(installation))
+    from = before.purchase_for(installation) else heirs.get(installation)
+    to = after.purchase_for(installation)
     if from != to { shifts.push(Shift { installation, from, to }) }
   }
 

@@ -39,15 +39,16 @@ fn is_about(change: Change, before: Coverage, after: Records, id: InstallationId
   }
 }
 
-// The least shortfall and the fewest seats, if these installations can all keep their purchases.
-fn best_keeping(records: Records, program: ProgramId, kept: Assignments) -> (Int, Int)? {
-  var all = problem_of(records)
-  for id, purchase in kept {
-    if (records.pins.get(id) else purchase) != purchase { return none }
-    all.needs[try records.installations.position(id)].pin = try position_of(records, purchase)
+// The least shortfall among these installations and the fewest seats for it, if the `kept` ones can
+// all keep their purchases.
+fn best_keeping(records: Records, ids: [InstallationId], kept: Assignments) -> (Int, Int)? {
+  var office = Problem { ..problem_of(records), needs: ids.map(id => need_of(records, id)) }
+  for at, id in ids {
+    license = position_of(records, kept.get(id) else continue)
+    if license is none or (office.needs[at].pin else license) != license { return none }
+    office.needs[at].pin = license
   }
 
-  office = Problem { ..all, needs: all.needs.filter(need => need.program == Int(program)) }
   if office.bad_pin() is none { least_shortfall_and_seats(office) } else { none }
 }
 
@@ -55,13 +56,16 @@ fn expect_no_needless_move(after: Coverage, program: ProgramId, untouched: Assig
   records = after.records
   own = records.installed(it => it.software.program == program)
   kept = untouched.filter((id, _) => own.has(id))
-  (short, seats) = best_keeping(records, program, kept) else return
+  (short, seats) = best_keeping(records, own, kept) else return
   if after.uncovered(own).size < short { return }
 
   expect after.uncovered(kept.keys()).is_empty()
-  if kept.any((id, purchase) => after.purchase_for(id) != purchase) {
-    expect records.purchases_of(program).sum(purchase => after.seats_used(purchase)) < seats
-  }
+  if kept.all((id, purchase) => after.purchase_for(id) == purchase) { return }
+
+  // A move frees a seat if covering the same installations without it would take more.
+  same = best_keeping(records, own.filter(id => after.is_covered(id)), kept)
+  used = records.purchases_of(program).sum(purchase => after.seats_used(purchase))
+  expect used < if same is some((0, needed)) { needed } else { seats }
 }
 
 fn may_cover(records: Records, purchase: PurchaseId, id: InstallationId) -> Bool {

@@ -1,8 +1,10 @@
 // The register is what's saved: the records, and the assignments that were last worked out.
 import json { Json }
+import ../engine/holds { Contact }
 import ../engine/planner
 import ../engine/terms { License, Need }
 import ./changes { Change }
+import ./contacts { Contacts, contacts_of, inherited }
 import ./coverage { Assignments, Coverage, Searched }
 import ./problem { license_of, need_of, position_of, problem_of }
 import ./records { InstallationId, ProgramId, PurchaseId, Records }
@@ -91,7 +93,12 @@ pub fn Register.after(self, change: Change) -> Register fails Refusal {
   change.apply(edit records)
   if refusal(records) is some(found) { fail found }
   var register = Register { ..self, records }
-  register.replan(changed_programs(@records, register.records))
+  heirs = inherited(change, @records, id => @assignments.get(id))
+  for id, purchase in heirs { register.assignments[id] = purchase }
+  register.replan(
+    changed_programs(@records, register.records),
+    contacts: contacts_of(@records, register.records, @assignments, heirs),
+  )
   register
 }
 
@@ -101,16 +108,17 @@ pub fn Register.coverage(self) -> Coverage {
   Coverage(@records, @assignments, @searched)
 }
 
-fn Register.replan(edit self, programs: [ProgramId]) {
+fn Register.replan(edit self, programs: [ProgramId], contacts: Contacts = Map()) {
   claim identical(@records, old @records)
 
   problem = problem_of(@records)
   ids = @records.installations.keys()
   var wishes = ids.map(id => position_of(@records, @assignments.get(id)))
+  in_order = ids.map(id => contacts.get(id) else Contact.untouched)
   for program in programs {
     @searched.swap_remove(program)
     @doubts.swap_remove(program)
-    match planner.replan(problem, Int(program), edit wishes) {
+    match planner.replan(problem, Int(program), edit wishes, in_order) {
       :tried_all(least) => @searched[program] = least
       :within(doubt) => @doubts[program] = doubt
     }

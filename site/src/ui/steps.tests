@@ -14,7 +14,8 @@ pub fn open_small_office(address: Str, changes: [Change] = []) -> BrowserTab {
   open_register(address, register)
 }
 
-// An empty register, after importing these rows and buying one seat of their edition under each name.
+// An empty register, after importing these rows and buying one seat of their edition under each
+// name.
 pub fn open_imported(address: Str, rows: [Text], purchases: [(Text, Basis)]) -> BrowserTab {
   lines = read_inventory("Computer,User,Program,Edition\n{rows.join("\n")}")
   var register = Register(Records {}).after(:add_inventory(lines))
