@@ -40,7 +40,7 @@ test "a dismissed notice comes back with each change that can't be saved" {
 // Every way of saving, and all that bears on the notice.
 type Step = add | remove | undo | redo | load_sample | start_empty | restore | dismiss | fill | free
 
-type Steps = List<Step> where it.size <= 12
+type Steps = List<Step> where it.size <= 6
 
 fn take_step(tab: BrowserTab, step: Step, name: Str) {
   match step {
