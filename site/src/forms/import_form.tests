@@ -132,3 +132,27 @@ test "an inventory that can't be read says where the mistake is" {
   paste(tab, text)
   expect tab.is_visible(reason) and tab.is_disabled("Add to register")
 }
+
+test "a repeated heading is skipped, in either mode" {
+  tab = open_small_office("/installations")
+  rows: List<Text> = ["K1,Cy,Draw,2024", "computer, USER ,Program,Edition", "K2,Di,Draw,2024"]
+  expect preview(tab, rows) == [
+    "Adds 2 people, 2 computers and 2 installations. Nothing is removed.",
+    "The shortfall goes from 0 to 2.",
+  ]
+  tab.click("Add to register")
+  _ = preview(tab, rows)
+  tab.click("Update to match")
+  expect tab.is_disabled("Update register") and tab.is_visible("Nothing would change.")
+}
+
+test "a heading with its columns in another order is refused, in either mode" {
+  (mode, submit) = each(("Add only", "Add to register"), ("Update to match", "Update register"))
+  tab = open_small_office("/installations")
+  before = tab.stored(:unsent, "register")
+  _ = preview(tab, ["K1,Cy,Draw,2024", "User,Computer,Program,Edition", "Di,K2,Draw,2024"])
+  tab.click(mode)
+  expect tab.texts(css("dialog .alert"))
+    == ["Line 3 is a heading, but its columns aren't the first line's, in the same order."]
+  expect tab.is_disabled(submit) and tab.stored(:unsent, "register") == before
+}
