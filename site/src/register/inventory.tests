@@ -267,3 +267,62 @@ test "a saved register keeps its editions' order, and a person called Shared" {
   records.people[office.bo].name = "Shared"
   expect read_register(json.encode(Register(records)))?.records == records
 }
+
+type Column = computer | user | program | edition | notes
+
+// One inventory as some tool writes it. Its heading has the three needed columns and any `extra`
+// ones, in an order that `seed` decides.
+data Export {
+  extra: Set<Column>,
+  seed: u64,
+  spelling: Spelling,
+  is_quoted: Bool,
+  has_mark: Bool,
+  ends_in_cr: Bool,
+}
+
+fn Export.columns(self) -> List<Column> {
+  var columns = Column.all.filter(it => it is :computer | :program | :edition or @extra.has(it))
+  var dice = random.new(@seed)
+  dice.shuffle(edit columns)
+  columns
+}
+
+// A heading, and then one line, in which two of the cells could be a heading's.
+fn Export.written(self, computer: Str, separator: Str) -> Text {
+  heading = @columns().map(column => match @spelling {
+    :usual => "{column.name}"
+    :upper => column.name.upper_ascii()
+    :lower_and_spaced => " {column.name} "
+  })
+
+  cells = @columns().map(column => if column == :computer { "{computer}" } else { "{column.name}" })
+  rows = [heading, cells].map(row => {
+    row.map(it => if @is_quoted { "\"{it}\"" } else { it }).join(separator)
+      + if @ends_in_cr { "\r\n" } else { "\n" }
+  })
+
+  "{if @has_mark { "\u{feff}" } else { "" }}{rows.join("")}"
+}
+
+test "inventories that are pasted together read as they do apart, or are refused at the join" (
+  first: Export,
+  other: Export,
+  has_same_columns: Bool,
+) {
+  separator = each(",", "\t", ";")
+  second = if has_same_columns {
+    Export { ..other, extra: first.extra, seed: first.seed }
+  } else {
+    other
+  }
+
+  (one, two) = (first.written("K1", separator), second.written("K2", separator))
+  together = read_inventory(one + two) catch problem {
+    expect first.columns() != second.columns() and problem.reason.starts_with("Line 3 ")
+    return
+  }
+
+  expect first.columns() == second.columns() and together.size == 2
+  expect together == read_inventory(one) + read_inventory(two)
+}
