@@ -40,6 +40,7 @@ An import with **Add only**, which is the default, adds what the register lacks,
 - **Some names mean no user.** Shared, Administrator, Admin, Guest, None, N/A and a lone "-", in any letter case, count as a blank cell, and the preview says which it found. If the register already has a person of that name, it still means that person.
 - **Any other name is a person,** even one such as Reception, so one per-person seat can cover all of its computers. Leave a shared computer's user blank.
 - **A new computer whose lines name two or more people is shared,** whatever their order, and the preview says so. Nobody is added to People for that computer alone, and a blank isn't a second person. A computer that's already listed keeps its user, and the preview says if a line named another.
+- **A later line is a heading if Computer, Program and Edition are all among its cells,** as when two inventories are pasted together. It's skipped if its cells are the first line's, in the same order, and otherwise the inventory is refused with that line's number. Letter case, surrounding spaces and a byte order mark don't count.
 - **A quote inside a cell is an ordinary character,** as in 27" iMac. A cell that begins with one has to be quoted as CSV requires, or the import is refused with the line's number.
 - **A quoted cell after a space is refused,** as in `K1, "Shared"`. Taking the quotes as part of the name would add a person, and could hide a shortfall.
 
@@ -123,6 +124,7 @@ Each edit, and each register that's read from storage or a backup, is refused if
 - The totals for each program, the headline's sums of spare seats and of N, and the reasons that a pane gives.
 - All that the page draws, including the diagram, forecasts, the departure preview and saved views.
 - That an import adds what it lists, and just where each new edition goes, which is compared with a model.
+- That two inventories pasted together read as they do apart, or are refused at the second's heading.
 - That the names for no user import just as a blank does.
 - **Who gets an imported computer,** and that reordering the lines doesn't change it. Shuffled inventories are compared with a model. One step is proved: it blanks the user of just those computers whose lines name several people, and leaves no two lines that disagree. Adding computers and people from those lines is only tested.
 - **That after an update each scanned computer has exactly the listed installations of the reported programs,** when one keeps its identity through a change of edition, who gets each computer, and each ended pin's reason. These are compared with a model, on generated offices of up to 6 computers that are full of pins. So is that an agreed update is accepted, and that a second from the same lines, shuffled and in other letter cases, changes nothing.

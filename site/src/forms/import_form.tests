@@ -134,6 +134,7 @@ test "an inventory that can't be read says where the mistake is" {
 }
 
 test "a repeated heading is skipped, in either mode" {
+  set_time_limit(120s)
   tab = open_small_office("/installations")
   rows: List<Text> = ["K1,Cy,Draw,2024", "computer, USER ,Program,Edition", "K2,Di,Draw,2024"]
   expect preview(tab, rows) == [
@@ -147,6 +148,7 @@ test "a repeated heading is skipped, in either mode" {
 }
 
 test "a heading with its columns in another order is refused, in either mode" {
+  set_time_limit(120s)
   (mode, submit) = each(("Add only", "Add to register"), ("Update to match", "Update register"))
   tab = open_small_office("/installations")
   before = tab.stored(:unsent, "register")

@@ -14,8 +14,11 @@ pub data Line { computer: Text, user: Text, program: Text, edition: Text }
 
 pub data Unreadable { reason: Text }
 
+const needed_columns: List<Text> = ["Computer", "Program", "Edition"]
+
 pub fn read_inventory(text: Str) -> List<Line> fails Unreadable {
-  read_with_inch_marks(text) catch csv.ParseError(error) {
+  // Where two files were joined, a byte order mark would hide the quote that opens a cell.
+  read_with_inch_marks(text.replace("\n\u{feff}\"", "\n\"")) catch csv.ParseError(error) {
     fail Unreadable { reason: "Line {error.line} can't be read: {error.kind.message()}." }
   }
 }
@@ -32,14 +35,22 @@ fn read_with_inch_marks(text: Str) -> List<Line> {
 fn read_lines(text: Str, separator: csv.Separator) -> List<Line> {
   var reader = csv.named_reader(text, separator), lines = List<Line>()
   reader.rename_columns(name => name_key(name))
-  for column in ["Computer", "Program", "Edition"] {
-    if not reader.names.has(name_key(column)) {
-      fail Unreadable { reason: "The first line has no {column} column." }
-    }
+  if missing_column(reader.names) is some(column) {
+    fail Unreadable { reason: "The first line has no {column} column." }
   }
 
   while reader.next() {
     if reader.row.all(entry => entry.is_blank()) { continue }
+
+    // Inventories that are pasted together each bring a heading.
+    keys = reader.row.map(entry => name_key(entry))
+    if keys == reader.names { continue }
+    if missing_column(keys) is none {
+      fail Unreadable {
+        reason: "Line {reader.line} is a heading, but its columns aren't the first line's, in the same order.",
+      }
+    }
+
     line = Line {
       computer: cell(reader, "computer"),
       user: cell(reader, "user"),
@@ -59,6 +70,11 @@ fn read_lines(text: Str, separator: csv.Separator) -> List<Line> {
   }
 
   lines
+}
+
+// A line that lacks none is a heading.
+fn missing_column(keys: [Text]) -> Text? {
+  needed_columns.first_where(column => not keys.has(name_key(column)))
 }
 
 fn cell(reader: csv.Reader, column: Str) -> Text {
