@@ -70,12 +70,16 @@ An import with **Add only**, which is the default, adds what the register lacks,
 - **Nothing else in the records changes.** The old computer's user stays in People, even with no computer left. Coverage is worked out again, as after any edit.
 - **The dialog counts the old computer's installations,** as those that would move and those that the successor already has, and shows the shortfall before and after.
 - **If another tab removes either computer, nothing is replaced.** If it renames the chosen successor, you choose again, and if it edits the old computer, you open the dialog again.
-
-The ticket for replacing doesn't mention pins. Since a pin is never moved, these rules were chosen, and the owner may want to confirm them:
-
 - **A pin goes with its installation.** So a pinned per-person seat goes to the successor's user, as it does with a computer that's handed on.
 - **When two installations become one, it keeps the pin that either had.**
 - **A replacement that can't keep every pin is refused,** and the dialog says why as soon as the successor is chosen. That's when a per-person pin would land on a shared computer, when a per-person purchase's pins would need more seats than were bought, or when the same edition is pinned to different purchases on the two computers. Unpin first, and then replace.
+
+## Limits
+
+- **A tab can overwrite another's change** if that's saved during a slow edit, such as a very large import, or by Undo after a failed save. Neither tab says so.
+- **Searches don't find Shared or Uncovered,** though rows show those words. Use the Uncovered view for the second.
+- **A user column under another heading,** such as Username, **is ignored,** so the new computers are shared.
+- **Names that differ only in their inner spaces or in unseen characters are different names.** In an import, they add a second person, computer or program.
 
 ## What's proved
 
@@ -100,7 +104,7 @@ These hold for every register, whatever assignments were saved with it, and for 
 Where the proofs stop:
 
 - **The shortfall isn't proved to be the least possible.** Handing out the per-person seats in another way may cover more, by as much as rule 7 allows. Only Overview warns of that, so look there before you buy.
-- **Only a pin is proved to keep an installation with its purchase.** "Stays as it was" is about what you entered. Any other installation may move to another purchase, or lose its coverage, after an edit.
+- **Only a pin is proved to keep an installation with its purchase.** "Stays as it was" is about what you entered. That an edit leaves the other installations' coverage alone where it can is only tested.
 - **Reading what you ask for, and drawing the answer, are only tested.** That includes reading a spreadsheet, and that a dialog passes on just the computers that you ticked and the pins that you agreed to lose, in an update or a departure.
 - **Undo, Redo, the Data menu and Start your own register aren't edits.** They replace the whole register, pins included. The compiler checks that no other screen calls `store.replace_all`.
 - The proofs don't show that a fair edit is accepted, or that the code always ends and never panics.
