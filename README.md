@@ -26,7 +26,7 @@ A first visit shows a sample office. **Start your own register** empties it and 
 - **A per-person seat covers all of one person's computers, and never a shared one.**
 - **An edit that would break a pin is refused,** with the reason, unless it's a departure or an update in which you agree to lose that pin. A pinned per-person seat goes with a computer that's handed on, away from the first person's other computers. Uninstalling ends a pin.
 - **The page covers as many installations as it can,** so a per-person seat may move to someone with more computers. Pin what has to stay. Assignments are otherwise left alone, unless moving them frees a seat.
-- **An edit leaves alone what it didn't touch.** If just as many can be covered while every untouched installation keeps its purchase, none of those loses coverage, and none moves unless that frees a seat. Covering more still comes first. An edit touches an installation if it changes its computer, edition, user or pin, or the purchase that covered it. Those keep their purchases too, if they all can.
+- **An edit leaves alone what it didn't touch.** If just as many can be covered while every untouched installation keeps its purchase, none of those loses coverage, and none moves unless that frees a seat. Covering more still comes first. An edit touches an installation if it changes its computer, edition, user or pin, or the purchase that covered it. The touched ones are left alone too, if that covers just as many.
 - **After any edit, a small office's shortfall is the least possible,** and no office's is higher than a reload would show.
 - **Licenses don't expire.** Remove a subscription when it ends.
 - **There's no exact solver.** Where a better assignment may exist, the page warns that it "might cover up to N more".
