@@ -1,6 +1,6 @@
 import json
 import test_tabs { css, open_tab, role }
-import ./register/office { flex, on_lobby }
+import ./register/office { flex, office_after, on_lobby }
 import ./register/records { Records }
 import ./register/register { Register }
 import ./ui/steps { open_small_office }
@@ -66,7 +66,7 @@ test "no dialog changes a record that another tab has put in place of the one th
   )
   tab = open_small_office(address)
   for button in buttons.split(',') { tab.click(button) }
-  other = json.encode(Register(office.small_office())).replace("\"{name}\"", `"Another"`)
+  other = json.encode(office_after([])).replace("\"{name}\"", `"Another"`)
   tab.store(:unsent, "register", other)
   is_shown = tab.has_text(css("dialog"), "Another")
   accept = css("dialog button:is(.primary, .danger, [data-destructive])")

@@ -1,6 +1,6 @@
 import json
 import test_tabs { BrowserTab, css, role }
-import ./register/office
+import ./register/office { office_after }
 import ./ui/steps { last_toast, open_small_office }
 
 with test_tabs
@@ -63,7 +63,7 @@ fn take_step(tab: BrowserTab, step: Step, name: Str) {
       )
     }
     :restore => {
-      tab.add_file("backup.json", "application/json", json.encode(Register(office.small_office())))
+      tab.add_file("backup.json", "application/json", json.encode(office_after([])))
       tab.click("Data")
       tab.click("Restore a backup…")
       tab.type(css("input[type=file]"), "backup.json")

@@ -1,4 +1,5 @@
 import test_tabs { BrowserTab, css }
+import ../register/edits { sheet }
 import ../register/records { Person }
 import ../ui/steps { open_small_office }
 
@@ -11,7 +12,7 @@ fn paste(tab: BrowserTab, text: Str) {
 
 // Pastes these rows under the usual heading, and returns each sentence of the preview.
 fn preview(tab: BrowserTab, rows: [Text]) -> List<Text> {
-  paste(tab, "Computer,User,Program,Edition\n{rows.join("\n")}")
+  paste(tab, sheet(rows))
   tab.texts(css(".additions li, .forecast"))
 }
 
@@ -111,7 +112,7 @@ test "the page's own export adds nothing when it's imported" {
 
 test "an inch mark is an ordinary character, and survives an export" {
   tab = open_small_office("/installations")
-  paste(tab, "Computer,User,Program,Edition\n27\" iMac,Ann,Draw,2024".replace(",", each(",", "\t")))
+  paste(tab, sheet([`27" iMac,Ann,Draw,2024`]).replace(",", each(",", "\t")))
   expect tab.texts(css(".forecast")) == ["The shortfall stays at 0."]
   tab.click("Add to register")
   expect steps.rows(tab).has(`Draw 2024 | 27" iMac | Ann | Named`)

@@ -1,12 +1,11 @@
 import test_tabs { BrowserTab, css, open_tab, role }
-import ../register/inventory { Line }
+import ../register/edits { importing }
 import ../register/office {
-  ann_desk, ann_laptop, bo, bo_desk, flex, lobby, named, old_box, on_ann_desk, on_ann_laptop,
-  on_lobby,
+  added, ann_desk, ann_laptop, bo, bo_desk, flex, importing_bo_new, lobby, named, old_box,
+  on_ann_desk, on_ann_laptop, on_lobby,
 }
 import ../register/records { Records }
 import ../register/register { Register, read_register }
-import ../register/replacement { added, importing_bo_new }
 import ../ui/steps { last_toast, open_small_office }
 
 with test_tabs
@@ -127,12 +126,11 @@ test "an installation that can no longer use its seat is the only one that's aff
   expect installed(tab) == (others + ["Draw 2024 | Ann-laptop | Shared | Uncovered"]).sorted()
 }
 
-fn importing_2024(computer: Str, user: Str) -> Change {
-  :add_inventory([Line { computer, user, program: "Draw", edition: "2024" }])
-}
-
 test "two installations that become one keep the purchase that only one had" {
-  tab = open_dialog(bo_desk, [importing_2024("Cy-desk", "Cy"), importing_2024("Bo-new", "Bo")])
+  tab = open_dialog(bo_desk, [
+    importing(["Cy-desk,Cy,Draw,2024"]),
+    importing(["Bo-new,Bo,Draw,2024"]),
+  ])
   choose(tab, "Bo-new · Bo")
   tab.click("Replace computer")
   expect last_toast(tab) == "Bo-desk was replaced by Bo-new. The shortfall went from 2 to 1."
@@ -141,7 +139,7 @@ test "two installations that become one keep the purchase that only one had" {
 }
 
 test "if the one that remains can't keep that purchase, the page says that it lost coverage" {
-  tab = open_dialog(ann_laptop, [importing_2024("Lobby", "")])
+  tab = open_dialog(ann_laptop, [importing(["Lobby,,Draw,2024"])])
   choose(tab, "Lobby · Shared")
   tab.click("Replace computer")
   expect last_toast(tab) == "Ann-laptop was replaced by Lobby. 1 installation lost coverage."

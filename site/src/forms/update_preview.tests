@@ -1,8 +1,9 @@
 import json
 import test_tabs { BrowserTab, css }
+import ../register/edits { sheet }
 import ../register/office {
-  add_computer_with, add_person, draw_2020, flex, named, old_box, on_ann_desk, on_ann_laptop,
-  on_bo_desk, on_lobby,
+  add_computer_with, add_person, draw_2020, flex, named, office_after, old_box, on_ann_desk,
+  on_ann_laptop, on_bo_desk, on_lobby,
 }
 import ../register/records { Seats }
 import ../register/register { Register }
@@ -12,7 +13,7 @@ with test_tabs
 
 // A file replaces the text at once, where typing would pass through lines that can't be read.
 fn drop(tab: BrowserTab, rows: [Text]) {
-  tab.add_file("scan.csv", "text/csv", "Computer,User,Program,Edition\n{rows.join("\n")}".bytes)
+  tab.add_file("scan.csv", "text/csv", sheet(rows).bytes)
   tab.drop_files(css(".drop-zone"), ["scan.csv"])
 }
 
@@ -128,7 +129,7 @@ test "the preview follows the ticks, and one Undo takes back the whole update" {
 
   tab.click("Undo")
   expect steps.rows(tab) == before and tab.is_disabled("Undo")
-  expect tab.stored(:unsent, "register") == json.encode(Register(office.small_office()))
+  expect tab.stored(:unsent, "register") == json.encode(office_after([]))
 }
 
 test "ticking all is a change by itself, and doesn't tick a computer that goes missing later" {
@@ -149,7 +150,7 @@ test "a tick doesn't pass to a computer that another tab has put in its place" {
   tab = open_small_office("/installations")
   start_update(tab, ["Ann-desk,,,"])
   tab.click("Select Lobby")
-  other = json.encode(Register(office.small_office())).replace(`"Lobby"`, `"Vault"`)
+  other = json.encode(office_after([])).replace(`"Lobby"`, `"Vault"`)
   tab.store(:unsent, "register", other)
   expect missing(tab).has("Vault") and tab.is_disabled("Update register")
 }
@@ -209,7 +210,7 @@ test "her agreement doesn't cover a pin that another tab makes or moves" {
   tab = open_small_office("/installations", [:pin(on_lobby, old_box)])
   start_update(tab, ["Lobby,,,", "Bo-desk,,,", "Ann-desk,,Draw,2020"])
   tab.click("I agree to lose this pin")
-  other = Register(office.small_office()).after(:pin(on_lobby, old_box)).after(change)
+  other = office_after([:pin(on_lobby, old_box), change])
   tab.store(:unsent, "register", json.encode(other))
   expect rows_in(tab, ".ending").any(it => it.contains("Flex"))
     and tab.is_disabled("Update register")

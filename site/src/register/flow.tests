@@ -1,8 +1,7 @@
-import ./office { draw, draw_2020, draw_2024, flex, named, old_box, on_lobby }
-import ./register { Register }
+import ./office { draw, draw_2020, draw_2024, flex, named, office_after, old_box, on_lobby }
 
 test "each ribbon runs from its purchase's bar to its edition's" {
-  register = Register(office.small_office()).after(:pin(on_lobby, flex))
+  register = office_after([:pin(on_lobby, flex)])
   flow = Flow(register.coverage(), draw)
 
   // There are four rows of 56 on the left, and two of 112 on the right.

@@ -1,9 +1,8 @@
 import ./changes { Departure, Fate }
-import ./office { ann, ann_laptop, bo, flex, named }
-import ./register { Register }
+import ./office { ann, ann_laptop, bo, flex, named, office_after }
 
 test "a seat that someone else leaves for the freed one is listed too" {
-  before = Register(office.small_office())
+  before = office_after([])
   fates = Map.of_pairs([(ann_laptop, Fate.handed_to(bo))])
   after = before.after(:depart(Departure { person: ann, fates }))
   expect freed_by(ann, before.coverage(), after.coverage()) == [

@@ -4,7 +4,9 @@ import random { Rng }
 import ../engine/examples { crowded_office, tangled_office }
 import ../engine/model { least_shortfall }
 import ../engine/terms { Problem }
+import ./answers { covering }
 import ./changes { Change, Departure, Fate }
+import ./edits { agreed, replacing }
 import ./inventory { Line }
 import ./office { add_computer_with, add_person }
 import ./problem { problem_of }
@@ -13,7 +15,6 @@ import ./records {
   Purchase, PurchaseId, Records, Seats, Software,
 }
 import ./register { Register, read_register }
-import ./replacement { replacing }
 import ./sample { sample_register }
 import ./standing { standings }
 import ./update { Update }
@@ -96,11 +97,6 @@ fn draw_change(edit dice: Rng, register: Register, name: Str) -> Change? {
   }
 }
 
-fn agreed(take update: Update, register: Register) -> Change {
-  for id, pin in pins_ended_by(update, register) { update.released[id] = pin.purchase }
-  :update(update)
-}
-
 // A scan of the whole office, in which some computers have been swapped for ones just like them.
 fn swapping(records: Records, swapped: [ComputerId], name: Str) -> Update {
   lines = records.installations.values().map(it => {
@@ -147,11 +143,6 @@ pub fn register_of(example: Problem) -> Register {
 fn least_for(records: Records, program: ProgramId) -> Int {
   all = problem_of(records)
   least_shortfall(Problem { ..all, needs: all.needs.filter(need => need.program == Int(program)) })
-}
-
-fn covering(register: Register) -> Map<InstallationId, PurchaseId?> {
-  coverage = register.coverage()
-  Map.of(register.records.installations.keys(), id => (id, coverage.purchase_for(id)))
 }
 
 // Draws changes one after another, and checks each that's accepted.

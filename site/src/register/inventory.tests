@@ -2,17 +2,13 @@ import json
 import random
 import extra/text_order
 import ../engine/terms { Basis }
-import ./office { draw, flex, named, old_box, on_ann_desk, on_lobby }
+import ./answers { people, users }
+import ./edits { importing, lines_of, sheet }
+import ./office { draw, flex, named, office_after, old_box, on_ann_desk, on_lobby }
 import ./records { Edition, EditionId, Person, Program, Purchase, Seats }
 import ./register { Register, read_register }
 
-fn small_office() -> Register { Register(office.small_office()) }
-
-fn sheet(rows: [Text]) -> Text { "Computer,User,Program,Edition\n{rows.join("\n")}" }
-
-fn imported(register: Register, rows: [Text]) -> Register {
-  register.after(:add_inventory(read_inventory(sheet(rows))))
-}
+fn imported(register: Register, rows: [Text]) -> Register { register.after(importing(rows)) }
 
 // Adds a purchase called New, for this edition of Draw or older.
 fn bought(register: Register, seats: Seats, basis: Basis, edition: Str) -> Register {
@@ -30,7 +26,7 @@ fn editions_of(register: Register, program: Str) -> List<Text> {
 }
 
 test "an imported old year goes first, so its seats don't cover a newer one" {
-  before = imported(small_office(), ["K1,,Draw,2016", "K2,,Draw,2024"])
+  before = imported(office_after([]), ["K1,,Draw,2016", "K2,,Draw,2024"])
   after = bought(before, 2, :per_machine, "2016")
   expect (before.coverage().shortfall(), after.coverage().shortfall()) == (2, 1)
   expect editions_of(after, "Draw") == ["2016", "2020", "2024"]
@@ -43,14 +39,14 @@ test "an imported old year goes first, so its seats don't cover a newer one" {
 
 test "a year goes among the years, and a name with nothing greater goes last" {
   after =
-    imported(small_office(), ["Ann-desk,,Draw,Pro", "Ann-desk,,Draw,365", "Ann-desk,,Draw,2022"])
+    imported(office_after([]), ["Ann-desk,,Draw,Pro", "Ann-desk,,Draw,365", "Ann-desk,,Draw,2022"])
   expect editions_of(after, "Draw") == ["2020", "2022", "2024", "365", "Pro"]
   covered = after.coverage().covered_by(named).map(id => after.records.describe(id))
   expect covered.has("Draw 2022 on Ann-desk") and after.coverage().shortfall() == 2
 }
 
 test "versions are placed group by group" {
-  first = imported(small_office(), ["Lobby,,Write,9.2", "Lobby,,Write,10"])
+  first = imported(office_after([]), ["Lobby,,Write,9.2", "Lobby,,Write,10"])
   second = imported(first, ["Lobby,,Write,9.10", "Lobby,,Write,9"])
   expect editions_of(second, "Write") == ["9", "9.2", "9.10", "10"]
 }
@@ -93,7 +89,7 @@ test "new editions go where the model puts them, however the listed ones are ord
   by_hand: List<DrawnEdition>,
   added: List<DrawnEdition>,
 ) {
-  var expected = Set.of(by_hand).keys(), register = small_office()
+  var expected = Set.of(by_hand).keys(), register = office_after([])
   if not expected.is_empty() {
     editions = List.filled_by(expected.size, at => Edition {
       id: EditionId(at + 1),
@@ -111,17 +107,10 @@ test "new editions go where the model puts them, however the listed ones are ord
   expect editions_of(register, "Write") == expected.map(it => it.written())
 }
 
-// Each computer's name, and its user's, which is empty if it's shared.
-fn users(register: Register) -> Map<Text, Text> {
-  records = register.records
-  Map.of(records.computers.values(), it => (it.name, records.person_name(it.user)))
-}
-
-fn people(register: Register) -> List<Text> { register.records.people.map((_, it) => it.name) }
-
 test "computers whose user is Shared can't share a per-person seat" {
-  before =
-    imported(small_office(), ["K1,Shared,Draw,2024", "K2,shared,Draw,2024", "K3,SHARED,Draw,2024"])
+  before = imported(office_after([]), [
+    "K1,Shared,Draw,2024", "K2,shared,Draw,2024", "K3,SHARED,Draw,2024",
+  ])
   after = bought(before, 1, :per_person, "2024")
   expect (before.coverage().shortfall(), after.coverage().shortfall()) == (3, 2)
   expect users(after).values()[4..] == ["", "", ""] and people(after) == ["Ann", "Bo"]
@@ -164,7 +153,7 @@ fn Row.written(self) -> Text {
 }
 
 fn office_with(hired: [User]) -> Register {
-  var register = small_office()
+  var register = office_after([])
   for user in Set.of(hired) {
     if user is :blank | :ann | :bo { continue }
     register = register.after(:save_person(none, Person { name: user.text }))
@@ -185,7 +174,7 @@ test "a name that means no user imports just as a blank does" (hired: List<User>
 
 test "any other name is a person, and so is one that the register has" {
   user = each(User.all)
-  before = if each(false, true) { office_with([user]) } else { small_office() }
+  before = if each(false, true) { office_with([user]) } else { office_after([]) }
   after = imported(before, ["K1,{user.text},Draw,2024"])
   expect users(after)["K1"] == if user.is_someone(before) { user.text } else { "" }
 }
@@ -237,7 +226,7 @@ test "quotes anywhere after a cell's start are read as they're written" (names: 
 
 // The last line's computer, or else why the rows were refused.
 fn reading(rows: [Text]) -> Text {
-  lines = read_inventory(sheet(rows)) catch problem { return problem.reason }
+  lines = lines_of(rows) catch problem { return problem.reason }
   lines[lines.size - 1].computer
 }
 
@@ -254,7 +243,7 @@ test "a cell that begins with a quote is read strictly, even after an inch mark"
 expect reading([`"K1,,Draw,2024`]) == "Line 2 can't be read: a quote isn't closed."
 
 test "pins still hold when new editions go before and between theirs" {
-  pinned = small_office().after(:pin(on_lobby, old_box)).after(:pin(on_ann_desk, flex))
+  pinned = office_after([:pin(on_lobby, old_box), :pin(on_ann_desk, flex)])
   after = imported(pinned, ["Lobby,Ann,Draw,2016", "Ann-desk,Bo,Draw,2022", "Ann-desk,Cy,,"])
   expect after.records.pins == pinned.records.pins and users(after) == users(pinned)
   expect after.coverage().covered_by(old_box) == [on_lobby]

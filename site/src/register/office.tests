@@ -4,10 +4,13 @@
 // computer has 2020. "Named" is one person's seat and "Flex" one machine's, both for 2024 or older.
 // "Old" is one machine's seat for 2020. The only way to cover all four is Named for Ann, Flex for
 // Bo and Old for the lobby.
+import ./changes { Change }
+import ./edits { importing }
 import ./records {
   Computer, ComputerId, Edition, EditionId, Installation, InstallationId, Person, PersonId, Program,
   ProgramId, Purchase, PurchaseId, Records, Seats, Software,
 }
+import ./register { Register }
 
 pub const draw = ProgramId(1)
 pub const draw_2020 = Software { program: draw, edition: EditionId(2) }
@@ -25,6 +28,9 @@ pub const on_ann_desk = InstallationId(11)
 pub const on_ann_laptop = InstallationId(12)
 pub const on_bo_desk = InstallationId(13)
 pub const on_lobby = InstallationId(14)
+
+// The first computer that's added to the small office.
+pub const added = ComputerId(15)
 
 pub fn small_office() -> Records {
   var office = Records { last_id: 14 }
@@ -68,6 +74,16 @@ pub fn small_office() -> Records {
   office.installations[on_lobby] = Installation { computer: lobby, software: draw_2020 }
   office
 }
+
+// The small office as a register, once these changes are made.
+pub fn office_after(changes: [Change]) -> Register {
+  var register = Register(small_office())
+  for change in changes { register = register.after(change) }
+  register
+}
+
+// Gives Bo-desk a second program, and adds Bo-new, which has only the first.
+pub fn importing_bo_new() -> Change { importing(["Bo-new,Bo,Draw,2024", "Bo-desk,Bo,Write,9"]) }
 
 // Adds a program with two editions, each of which `half` new people have on two computers. It has
 // `half` per-person seats for either edition, and `half` per-machine seats for each. If `half` is

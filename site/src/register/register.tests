@@ -1,33 +1,23 @@
+import ./answers { covering, refusal_of }
 import ./changes { Departure, Fate }
 import ./flow { Flow }
 import ./inventory { Line }
 import ./office {
-  ann, ann_desk, ann_laptop, bo, bo_desk, draw, draw_2020, draw_2024, flex, lobby, named, old_box,
-  on_ann_desk, on_ann_laptop, on_bo_desk, on_lobby,
+  ann, ann_desk, ann_laptop, bo, bo_desk, draw, draw_2020, draw_2024, flex, lobby, named,
+  office_after, old_box, on_ann_desk, on_ann_laptop, on_bo_desk, on_lobby,
 }
 import ./records {
   Computer, Edition, EditionId, InstallationId, Person, Program, Purchase, PurchaseId,
 }
 
-fn office_after(changes: [Change]) -> Register {
-  var register = Register(office.small_office())
-  for change in changes { register = register.after(change) }
-  register
-}
-
-fn covering(register: Register) -> List<PurchaseId?> {
-  coverage = register.coverage()
-  register.records.installations.keys().map(id => coverage.purchase_for(id))
-}
-
 test "the small office is covered in the one way that it can be" {
-  expect covering(office_after([])) == [named, named, flex, old_box]
+  expect covering(office_after([])).values() == [named, named, flex, old_box]
 }
 
 test "a pin holds even when it costs coverage, and unpinning wins that back" {
   pinned = office_after([:pin(on_lobby, flex)])
-  expect covering(pinned) == [named, named, none, flex]
-  expect covering(pinned.after(:unpin(on_lobby))) == [named, named, flex, old_box]
+  expect covering(pinned).values() == [named, named, none, flex]
+  expect covering(pinned.after(:unpin(on_lobby))).values() == [named, named, flex, old_box]
 }
 
 test "a change that would break a pin is refused" {
@@ -44,11 +34,6 @@ test "a change that would break a pin is refused" {
     (:pin(on_bo_desk, named), :overbooked("Named", 2, 1)),
   ]
   for (change, reason) in cases { expect refusal_of(pinned, change) == reason }
-}
-
-fn refusal_of(register: Register, change: Change) -> Refusal? {
-  _ = register.after(change) catch reason { return reason }
-  none
 }
 
 test "records that make no sense are refused" {
@@ -74,7 +59,7 @@ test "a departing person's pin has to be released by name" {
   expect pinned.after(:depart(Departure { person: ann, fates })) fails :pin_would_break(_)
 
   left = pinned.after(:depart(Departure { person: ann, fates, released: [on_ann_desk] }))
-  expect covering(left) == [flex, named, named, old_box]
+  expect covering(left).values() == [flex, named, named, old_box]
 }
 
 test "a removal takes just its own installations, and their pins" {
@@ -102,7 +87,8 @@ const first_version_backup: [u8] = embed "first_version_backup.json"
 test "a backup from the page's first version is read, and written back as it was" {
   backup: Text = first_version_backup.utf8_lossy().trim()
   register = read_register(backup) else panic("it can be read")
-  expect covering(register) == [named, named, none, flex] and json.encode(register) == backup
+  expect covering(register).values() == [named, named, none, flex]
+    and json.encode(register) == backup
 }
 
 test "a backup is refused if two editions share an id, or if no id is left to hand out" {
@@ -197,5 +183,5 @@ test "the shortfall doesn't depend on history, and survives saving" (steps: List
     expect register.coverage().shortfall() == Register(register.records).coverage().shortfall()
   }
 
-  expect covering(saved_and_read(register)) == covering(register)
+  expect covering(saved_and_read(register)).values() == covering(register).values()
 }

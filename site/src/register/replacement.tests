@@ -1,32 +1,12 @@
+import ./answers { refusal_of }
 import ./changes { Change }
-import ./inventory { Line }
+import ./edits { replacing }
 import ./office {
-  ann, ann_desk, ann_laptop, bo, bo_desk, flex, lobby, named, old_box, on_ann_desk, on_ann_laptop,
-  on_bo_desk, on_lobby,
+  added, ann, ann_desk, ann_laptop, bo, bo_desk, flex, importing_bo_new, lobby, named, office_after,
+  old_box, on_ann_desk, on_ann_laptop, on_bo_desk, on_lobby,
 }
 import ./records { Computer }
 import ./register { Register }
-
-// The first computer that's added to the small office.
-pub const added = ComputerId(15)
-
-pub fn replacing(computer: ComputerId, successor: ComputerId) -> Change {
-  :replace_computer(Replacement { computer, successor })
-}
-
-// The ticket's fifth case: Bo-new has one of Bo-desk's two programs, and lacks the other.
-pub fn importing_bo_new() -> Change {
-  :add_inventory([
-    Line { computer: "Bo-new", user: "Bo", program: "Draw", edition: "2024" },
-    Line { computer: "Bo-desk", user: "Bo", program: "Write", edition: "9" },
-  ])
-}
-
-fn office_after(changes: [Change]) -> Register {
-  var register = Register(office.small_office())
-  for change in changes { register = register.after(change) }
-  register
-}
 
 fn titles_on(register: Register, computer: ComputerId) -> List<Text> {
   records = register.records
@@ -143,15 +123,5 @@ test "a replacement that can't keep a pin is refused, and names the pin where it
       :pins_disagree("Draw 2020 on Ann-desk", "Draw 2020 on Lobby"),
     ),
   ]
-  for (pins, change, reason) in cases {
-    register = office_after(pins)
-    refused: Refusal? = {
-      _ = register.after(change)
-      none
-    } catch refusal {
-      some(refusal)
-    }
-
-    expect refused == reason
-  }
+  for (pins, change, reason) in cases { expect refusal_of(office_after(pins), change) == reason }
 }

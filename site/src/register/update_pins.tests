@@ -1,4 +1,4 @@
-import ./inventory { read_inventory }
+import ./edits { agreed, lines_of }
 import ./office {
   ann_desk, draw_2020, flex, named, old_box, on_ann_desk, on_ann_laptop, on_bo_desk, on_lobby,
 }
@@ -7,17 +7,10 @@ fn pinned(pins: List<(InstallationId, PurchaseId)>) -> Register {
   Register(Records { ..office.small_office(), pins: Map.of_pairs(pins) })
 }
 
-fn update_from(rows: [Text]) -> Update {
-  Update { lines: read_inventory("Computer,User,Program,Edition\n{rows.join("\n")}") }
-}
+fn update_from(rows: [Text]) -> Update { Update { lines: lines_of(rows) } }
 
 fn listed(update: Update, register: Register) -> List<(InstallationId, Reason)> {
   pins_ended_by(update, register).map((id, pin) => (id, pin.reason))
-}
-
-fn agreed(update: Update, register: Register) -> Register {
-  released = Map.of_pairs(pins_ended_by(update, register).map((id, pin) => (id, pin.purchase)))
-  register.after(:update(Update { ..update, released }))
 }
 
 test "a change of edition keeps a pin that fits, and ends one that doesn't only by agreement" {
@@ -26,7 +19,7 @@ test "a change of edition keeps a pin that fits, and ends one that doesn't only 
   expect listed(update, before) == [(on_lobby, :edition_not_covered)]
   expect before.after(:update(update)) fails :pin_would_break(_)
 
-  after = agreed(update, before)
+  after = before.after(agreed(update, before))
   expect after.records.pins == Map.of_pairs([(on_bo_desk, flex)])
   expect after.records.installations[on_bo_desk].software == draw_2020
   expect not after.coverage().is_covered(on_lobby) and after.coverage().shortfall() == 1
@@ -45,7 +38,7 @@ test "pins that would need too many seats end just where the user changes" {
   before = pinned([(on_ann_desk, named), (on_ann_laptop, named)])
   update = update_from(["Ann-laptop,Bo,Draw,2024"])
   expect listed(update, before) == [(on_ann_laptop, :too_few_seats(2))]
-  after = agreed(update, before)
+  after = before.after(agreed(update, before))
   expect after.records.pins.keys() == [on_ann_desk] and after.coverage().shortfall() == 1
 }
 
@@ -53,7 +46,7 @@ test "a pinned per-person seat goes with a computer that's handed on" {
   before = pinned([(on_ann_laptop, named)])
   update = update_from(["Ann-laptop,Bo,Draw,2024"])
   expect listed(update, before).is_empty()
-  after = agreed(update, before).coverage()
+  after = before.after(agreed(update, before)).coverage()
   expect after.covered_by(named) == [on_ann_laptop, on_bo_desk] and after.shortfall() == 0
 }
 
@@ -78,6 +71,6 @@ test "a pin ends with its installation, even if a new one could have had it" {
   update = update_from(["Bo-desk,Bo,Draw,2016", "Bo-desk,Bo,Draw,2020"])
   expect listed(update, before) == [(on_bo_desk, :installation_goes)]
   expect before.after(:update(update)) fails :gone
-  after = agreed(update, before)
+  after = before.after(agreed(update, before))
   expect after.records.pins.is_empty() and after.coverage().shortfall() == 1
 }

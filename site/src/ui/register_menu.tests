@@ -1,6 +1,6 @@
 import json
 import test_tabs { BrowserTab, css, open_tab, wait }
-import ../register/office { flex, on_lobby }
+import ../register/office { flex, office_after, on_lobby }
 import ./steps { open_small_office }
 
 with test_tabs
@@ -27,7 +27,7 @@ test "a backup brings the register and its pins to another browser" {
 }
 
 test "a backup whose assignments are poor is planned again" {
-  backup = json.encode(Register(office.small_office()))
+  backup = json.encode(office_after([]))
   poor = backup.replace("[[11,8],[12,8],[13,9],", "[[12,9],[13,8],")
   expect poor != backup
   tab = open_tab("/")
@@ -145,7 +145,7 @@ test "the page says when it can't read what was saved" {
 
 // All of the manager's work is there, but for its last character.
 fn cut_short() -> Text {
-  whole = json.encode(Register(office.small_office()))
+  whole = json.encode(office_after([]))
   whole.first_bytes(whole.size - 1)
 }
 

@@ -3,22 +3,19 @@ import json
 import test_tabs { BrowserTab, css, open_tab }
 import ../engine/terms { Basis }
 import ../register/changes { Change }
-import ../register/inventory { read_inventory }
-import ../register/office
+import ../register/edits { importing }
+import ../register/office { office_after }
 import ../register/records { Purchase, Records }
 import ../register/register { Register }
 
 pub fn open_small_office(address: Str, changes: [Change] = []) -> BrowserTab {
-  var register = Register(office.small_office())
-  for change in changes { register = register.after(change) }
-  open_register(address, register)
+  open_register(address, office_after(changes))
 }
 
 // An empty register, after importing these rows and buying one seat of their edition under each
 // name.
 pub fn open_imported(address: Str, rows: [Text], purchases: [(Text, Basis)]) -> BrowserTab {
-  lines = read_inventory("Computer,User,Program,Edition\n{rows.join("\n")}")
-  var register = Register(Records {}).after(:add_inventory(lines))
+  var register = Register(Records {}).after(importing(rows))
   software = register.records.installations.value_at(0).software
   for (name, basis) in purchases {
     register = register.after(:save_purchase(none, Purchase { name, software, basis, seats: 1 }))
