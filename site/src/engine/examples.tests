@@ -1,4 +1,4 @@
-// Short ways to write the licenses and needs of one program.
+// Short ways to write the licenses and needs of one program, and generated offices of them.
 import random
 import ./terms { License, Need, Problem }
 
@@ -54,6 +54,58 @@ pub fn tangled_office(seed: u64) -> Problem {
     at = dice.below(office.needs.size)
     office.needs[at].pin = dice.below(office.licenses.size)
     if office.bad_pin() is not none { office.needs[at].pin = none }
+  }
+
+  office
+}
+
+// Up to seven needs and four purchases, so that every assignment can be tried.
+pub fn tiny_office(seed: u64) -> Problem {
+  var dice = random.new(seed), office = Problem { licenses: [], needs: [] }
+  for _ in 0..1 + dice.below(4) {
+    (seats, edition, covers_older) = (1 + dice.below(2), dice.below(3), dice.below(2) == 0)
+    office.licenses.push(
+      if dice.below(2) == 0 {
+        people(seats, edition, covers_older)
+      } else {
+        machines(seats, edition, covers_older)
+      }
+    )
+  }
+
+  for at in 0..3 + dice.below(5) {
+    user: Int? = if dice.below(5) == 0 { none } else { dice.below(3) }
+    pin: Size? = if dice.below(5) == 0 { dice.below(4) } else { none }
+    office.needs.push(need(dice.below(3), user, pin))
+    if office.bad_pin() is not none { office.needs[at].pin = none }
+  }
+
+  office
+}
+
+// Most people have one computer, and keep to one edition.
+pub fn large_office(seed: u64, staff: Int) -> Problem {
+  var dice = random.new(seed), office = Problem { licenses: [], needs: [] }
+  editions = 1 + dice.below(4)
+  for user in 0..staff {
+    usual = dice.below(editions)
+    for _ in 0..[1, 1, 1, 1, 1, 1, 2, 2, 2, 3][dice.below(10)] {
+      edition = if dice.below(3) == 0 { dice.below(editions) } else { usual }
+      office.needs.push(need(edition, if user % 10 == 0 { none } else { user }))
+    }
+  }
+
+  purchases = 1 + dice.below(7)
+  for _ in 0..purchases {
+    (seats, edition, covers_older) =
+      (1 + dice.below(2 * staff / purchases), dice.below(editions), dice.below(2) == 0)
+    office.licenses.push(
+      if dice.below(2) == 0 {
+        people(seats, edition, covers_older)
+      } else {
+        machines(seats, edition, covers_older)
+      }
+    )
   }
 
   office

@@ -1,5 +1,7 @@
 import random
-import ./examples { crowded_office, machines, need, people, tangled_office }
+import ./examples {
+  crowded_office, large_office, machines, need, people, tangled_office, tiny_office,
+}
 import ./floor { shortfall_floor }
 import ./model { least_shortfall }
 import ./settle { settle }
@@ -114,31 +116,8 @@ fn least_uncovered(licenses: [License], needs: [Need], chosen: [Size?]) -> Int {
   least
 }
 
-fn small_office(seed: u64) -> Problem {
-  var dice = random.new(seed), office = Problem { licenses: [], needs: [] }
-  for _ in 0..1 + dice.below(4) {
-    (seats, edition, covers_older) = (1 + dice.below(2), dice.below(3), dice.below(2) == 0)
-    office.licenses.push(
-      if dice.below(2) == 0 {
-        people(seats, edition, covers_older)
-      } else {
-        machines(seats, edition, covers_older)
-      }
-    )
-  }
-
-  for at in 0..3 + dice.below(5) {
-    user: Int? = if dice.below(5) == 0 { none } else { dice.below(3) }
-    pin: Size? = if dice.below(5) == 0 { dice.below(4) } else { none }
-    office.needs.push(need(dice.below(3), user, pin))
-    if office.bad_pin() is not none { office.needs[at].pin = none }
-  }
-
-  office
-}
-
 test "the shortfall is the least of any assignment, from any start" (seed: u64) {
-  Problem { licenses, needs } = small_office(seed)
+  Problem { licenses, needs } = tiny_office(seed)
   var dice = random.new(seed)
   previous = List<Size?>.filled_by(dice.below(needs.size + 1), _ => dice.below(licenses.size))
   least = least_uncovered(licenses, needs, [])
@@ -225,36 +204,9 @@ test "with 20 people and some pins, the shortfall is the least of any assignment
   expect uncovered(hasty) - hasty_doubt <= least <= uncovered(hasty)
 }
 
-fn large_office(seed: u64, staff: Int) -> Problem {
-  var dice = random.new(seed), office = Problem { licenses: [], needs: [] }
-  editions = 1 + dice.below(4)
-  for user in 0..staff {
-    usual = dice.below(editions)
-    for _ in 0..[1, 1, 1, 1, 1, 1, 2, 2, 2, 3][dice.below(10)] {
-      edition = if dice.below(3) == 0 { dice.below(editions) } else { usual }
-      office.needs.push(need(edition, if user % 10 == 0 { none } else { user }))
-    }
-  }
-
-  purchases = 1 + dice.below(7)
-  for _ in 0..purchases {
-    (seats, edition, covers_older) =
-      (1 + dice.below(2 * staff / purchases), dice.below(editions), dice.below(2) == 0)
-    office.licenses.push(
-      if dice.below(2) == 0 {
-        people(seats, edition, covers_older)
-      } else {
-        machines(seats, edition, covers_older)
-      }
-    )
-  }
-
-  office
-}
-
 // One user's flexible seat was once taken to cover the next user too.
 test "a user's last, lone need doesn't confuse the search" {
-  Problem { licenses, needs } = small_office(5238696579779405607)
+  Problem { licenses, needs } = tiny_office(5238696579779405607)
   (plan, doubt) = planned(licenses, needs)
   expect (uncovered(plan), doubt) == (least_uncovered(licenses, needs, []), 0)
 }

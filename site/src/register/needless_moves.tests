@@ -4,7 +4,8 @@ import ../engine/model { least_shortfall_and_seats }
 import ../engine/terms { Problem }
 import ./changes { Change }
 import ./coverage { Assignments, Coverage }
-import ./history { check_a_run, register_of }
+import ./drawn_offices { register_of }
+import ./drawn_runs { check_a_run }
 import ./problem { license_of, need_of, position_of, problem_of }
 import ./records { Installation, InstallationId, ProgramId, PurchaseId, Records }
 import ./register { Register }

@@ -2,11 +2,11 @@
 // installations' ids. The offices are tiny and full of pins, so that the rules often meet.
 import json
 import random { Rng }
+import ./drawn_offices { draw_register }
 import ./edits { replacing }
 import ./records { ComputerId, Installation, PurchaseId, Records }
 import ./register { Register, read_backup }
 import ./replacement { Replacement }
-import ./update_model { draw_register }
 
 type Outcome = replaced | pins_disagree | pin_on_shared | too_few_seats
 

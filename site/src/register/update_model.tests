@@ -2,9 +2,10 @@
 // offices are tiny and full of pins, so that the rules often meet.
 import json
 import random { Rng }
+import ./drawn_offices { draw_lines, draw_register }
 import ./inventory { Line }
-import ./records { InstallationId, Purchase, Records, SavedView }
-import ./register { Register, read_backup }
+import ./records { InstallationId, Records }
+import ./register { read_backup }
 import ./update { Update, missing_computers }
 import ./update_pins { Reason, pins_ended_by }
 
@@ -99,50 +100,6 @@ fn ended_by_model(records: Records, after: Office) -> Map<InstallationId, Reason
   }
 
   ended
-}
-
-fn one_of(edit dice: Rng, choices: Str) -> Text {
-  all = choices.split(',').list()
-  all[dice.below(all.size)]
-}
-
-fn draw_lines(edit dice: Rng, count: Size, computers: Str, users: Str) -> List<Line> {
-  List.filled_by(count, _ => {
-    program = one_of(edit dice, "draw,draw,write,")
-    Line {
-      computer: one_of(edit dice, computers),
-      user: one_of(edit dice, users),
-      program,
-      edition: if program == "" { "" } else { one_of(edit dice, "2016,2020,2024") },
-    }
-  })
-}
-
-pub fn draw_register(edit dice: Rng) -> Register {
-  var register = Register(Records { views: [SavedView { name: "Mine", search: "k1" }] })
-  for line in draw_lines(edit dice, 10, "k1,k2,k3,k4,k5", "ann,ann,ann,bo,") {
-    register = register.after(:add_inventory([line]))
-  }
-
-  for program in register.records.programs.keys() {
-    editions = register.records.newest_first(program)
-    for name in ["A", "B"] {
-      register = register.after(:save_purchase(none, Purchase {
-        name,
-        software: editions[min(dice.below(3) / 2, editions.size - 1)],
-        basis: if dice.below(3) == 0 { :per_machine } else { :per_person },
-        seats: 1 + dice.below(3) / 2,
-        covers_older: dice.below(4) > 0,
-      }))
-    }
-
-    for id in register.records.installed(it => it.software.program == program) {
-      purchase = register.records.purchases_of(program)[dice.below(4) / 3]
-      register = register.after(:pin(id, purchase)) catch _ { continue }
-    }
-  }
-
-  register
 }
 
 fn respelled(edit dice: Rng, lines: [Line]) -> List<Line> {
