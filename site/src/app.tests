@@ -73,31 +73,3 @@ test "no dialog changes a record that another tab has put in place of the one th
   if tab.is_enabled(accept) { tab.click(accept) }
   expect (tab.stored(:unsent, "register") != other) == is_shown
 }
-
-test "a change that the browser couldn't keep isn't called saved" {
-  tab = open_small_office("/people")
-  tab.set_storage_full(true)
-  tab.click("Add person")
-  tab.type("Name", "Cy")
-  tab.click("Save")
-  expect tab.is_visible("Your changes couldn't be saved on this device.")
-  expect tab.count(css(".toast")) == 0
-}
-
-test "nor is a whole register that it couldn't keep, or an undo or a redo" {
-  tab = open_small_office("/people")
-  tab.set_storage_full(true)
-
-  // Without this, the undo would go back to what's already saved.
-  tab.click("Add person")
-  tab.type("Name", "Cy")
-  tab.click("Save")
-
-  tab.click("Data")
-  tab.click("Load the sample office")
-  for button in ["Replace", "Undo", "Redo"] {
-    tab.click(button)
-    expect tab.is_visible("Your changes couldn't be saved on this device.")
-    expect tab.count(css(".toast")) == 0
-  }
-}

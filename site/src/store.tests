@@ -1,28 +1,44 @@
 import json
 import test_tabs { BrowserTab, css, role }
 import ./register/office { office_after }
-import ./ui/steps { last_toast, open_small_office }
+import ./ui/steps { enter_person, last_toast, open_small_office }
 
 with test_tabs
 
 const notice = "Your changes couldn't be saved on this device."
 
-fn add_person(tab: BrowserTab, name: Str) {
-  tab.click("Add person")
-  tab.type("Name", name)
-  tab.click("Save")
+test "a change that the browser couldn't keep isn't called saved" {
+  tab = open_small_office("/people")
+  tab.set_storage_full(true)
+  enter_person(tab, "Cy")
+  expect tab.is_visible(notice)
+  expect tab.count(css(".toast")) == 0
 }
 
-fn people(tab: BrowserTab) -> List<Text> { tab.texts(css(".row-link")) }
+test "nor is a whole register that it couldn't keep, or an undo or a redo" {
+  tab = open_small_office("/people")
+  tab.set_storage_full(true)
+
+  // Without this, the undo would go back to what's already saved.
+  enter_person(tab, "Cy")
+
+  tab.click("Data")
+  tab.click("Load the sample office")
+  for button in ["Replace", "Undo", "Redo"] {
+    tab.click(button)
+    expect tab.is_visible(notice)
+    expect tab.count(css(".toast")) == 0
+  }
+}
 
 test "a dismissed notice comes back with each change that can't be saved" {
   tab = open_small_office("/people")
   tab.set_storage_full(true)
-  add_person(tab, "Cy")
+  enter_person(tab, "Cy")
   for name in ["Di", "Ed"] {
     tab.click("Dismiss")
     expect not tab.is_visible(notice)
-    add_person(tab, name)
+    enter_person(tab, name)
     expect tab.is_visible(notice)
   }
 
@@ -31,10 +47,10 @@ test "a dismissed notice comes back with each change that can't be saved" {
   expect tab.is_visible(notice)
 
   tab.set_storage_full(false)
-  add_person(tab, "Flo")
+  enter_person(tab, "Flo")
   expect not tab.is_visible(notice) and last_toast(tab) == "Person saved."
   tab.reload()
-  expect people(tab) == ["A Ann", "B Bo", "C Cy", "D Di", "F Flo"]
+  expect tab.texts(css(".row-link")) == ["A Ann", "B Bo", "C Cy", "D Di", "F Flo"]
 }
 
 // Every way of saving, and all that bears on the notice.
@@ -44,7 +60,7 @@ type Steps = List<Step> where it.size <= 6
 
 fn take_step(tab: BrowserTab, step: Step, name: Str) {
   match step {
-    :add => add_person(tab, name)
+    :add => enter_person(tab, name)
     :remove => {
       tab.click(role(:link, "Computers"))
       if tab.count(css(".row-link")) > 0 {
@@ -92,7 +108,7 @@ test "after any change, the notice shows just if the browser doesn't have that c
   set_time_limit(120s)
   tab = open_small_office("/people")
   tab.set_storage_full(true)
-  add_person(tab, "Cy")
+  enter_person(tab, "Cy")
   tab.click("Dismiss")
   var before = shown(tab)
   for at, step in steps {

@@ -27,17 +27,9 @@ fn notes(tab: BrowserTab) -> List<Text> { tab.texts(css(".notes li, .forecast"))
 
 fn counts(tab: BrowserTab) -> List<Text> { tab.texts(css(".differences .count")) }
 
-// Each row of the table in this part of the preview, with its cells joined by " | ".
-fn rows_in(tab: BrowserTab, part: Str) -> List<Text> {
-  tab.texts(css("{part} tbody :is(td, th)"))
-    .chunks(tab.count(css("{part} thead th")))
-    .list()
-    .map(cells => cells.join(" | "))
-}
-
 fn unfolded(tab: BrowserTab, kind: Kind) -> List<Text> {
   tab.click(css(".listing-{kind.name} summary"))
-  rows_in(tab, ".listing-{kind.name}")
+  steps.rows(tab, part: ".listing-{kind.name}")
 }
 
 fn missing(tab: BrowserTab) -> List<Text> { tab.texts(css(".missing tbody tr > :nth-child(2)")) }
@@ -96,7 +88,7 @@ test "the preview lists each change of user, and whoever is left with no compute
     "2 people would be left with no computer, and stay in People: Ann, Bo.",
     "The shortfall goes from 0 to 1.",
   ]
-  expect rows_in(tab, ".listing-users")[0] == "Ann-desk | Ann | Shared"
+  expect steps.rows(tab, part: ".listing-users")[0] == "Ann-desk | Ann | Shared"
 }
 
 test "an update from the page's own export has nothing to apply" {
@@ -113,7 +105,7 @@ test "the preview follows the ticks, and one Undo takes back the whole update" {
   tab = open_small_office("/installations")
   before = steps.rows(tab)
   start_update(tab, ["Ann-desk,Ann,Draw,2020", "Ann-laptop,Ann,Draw,2024", "Bo-new,Bo,Draw,2024"])
-  expect rows_in(tab, ".missing") == [" | Bo-desk | Bo", " | Lobby | Shared"]
+  expect steps.rows(tab, part: ".missing") == [" | Bo-desk | Bo", " | Lobby | Shared"]
   expect notes(tab) == ["Adds 0 people and 1 computer.", "The shortfall goes from 0 to 1."]
   expect unfolded(tab, :added) == ["Bo-new | Draw 2024"]
 
@@ -162,7 +154,7 @@ test "an update that ends a pin waits for her agreement, and keeps the other pin
   ])
   start_update(tab, ["Lobby,,Draw,2024", "Bo-desk,Bo,Draw,2020"])
   expect counts(tab)[2] == "2 installations changing edition"
-  expect rows_in(tab, ".ending") == ["Draw 2020 on Lobby | Old | Old can't cover 2024."]
+  expect steps.rows(tab, part: ".ending") == ["Draw 2020 on Lobby | Old | Old can't cover 2024."]
   expect notes(tab).last() == "The shortfall goes from 0 to 1."
     and tab.is_disabled("Update register")
   tab.click("I agree to lose this pin")
@@ -177,11 +169,11 @@ test "the preview gives each pin's reason" {
     :pin(on_bo_desk, flex),
   ])
   start_update(tab, ["Ann-laptop,Bo,Draw,2024"])
-  expect rows_in(tab, ".ending")
+  expect steps.rows(tab, part: ".ending")
     == ["Draw 2024 on Ann-laptop | Named | The pins to Named would need 2 seats, and it has 1."]
 
   drop(tab, ["Ann-desk,Shared,Draw,2020", "Bo-desk,Bo,Draw,2016", "Bo-desk,Bo,Draw,2020"])
-  expect rows_in(tab, ".ending") == [
+  expect steps.rows(tab, part: ".ending") == [
     "Draw 2020 on Ann-desk | Named | Named is per person, and the computer becomes shared.",
     "Draw 2024 on Bo-desk | Flex | Its installation goes.",
   ]
@@ -212,7 +204,7 @@ test "her agreement doesn't cover a pin that another tab makes or moves" {
   tab.click("I agree to lose this pin")
   other = office_after([:pin(on_lobby, old_box), change])
   tab.store(:unsent, "register", json.encode(other))
-  expect rows_in(tab, ".ending").any(it => it.contains("Flex"))
+  expect steps.rows(tab, part: ".ending").any(it => it.contains("Flex"))
     and tab.is_disabled("Update register")
 }
 
@@ -259,7 +251,8 @@ test "hundreds of changes fit a phone, can be read to the end, and can all be ti
   }
 
   tab.scroll_by(css(".listing-editions .rows"), 0, 100_000)
-  expect rows_in(tab, ".listing-editions").last() == "Computer 1210 | Draw 2020 | Draw 2024"
+  expect steps.rows(tab, part: ".listing-editions").last()
+    == "Computer 1210 | Draw 2020 | Draw 2024"
   tab.click("I agree to lose these pins")
   tab.click("Update register")
 

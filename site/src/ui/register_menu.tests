@@ -1,7 +1,7 @@
 import json
 import test_tabs { BrowserTab, css, open_tab, wait }
 import ../register/office { flex, office_after, on_lobby }
-import ./steps { open_small_office }
+import ./steps { enter_person, open_small_office }
 
 with test_tabs
 
@@ -107,11 +107,7 @@ table Event           | warning: Str {
 }
 
 fn add_people(tab: BrowserTab, count: Int) {
-  for number in 0..count {
-    tab.click("Add person")
-    tab.type("Name", "Person {number}")
-    tab.click("Save")
-  }
+  for number in 0..count { enter_person(tab, "Person {number}") }
 }
 
 test "the old register can be brought back after just those events that the question doesn't name" {

@@ -31,10 +31,17 @@ pub fn open_register(address: Str, register: Register) -> BrowserTab {
   tab
 }
 
-// Each row of the table, with its cells joined by " | ".
-pub fn rows(tab: BrowserTab) -> List<Text> {
-  tab.texts(css("tbody :is(td, th)"))
-    .chunks(tab.count(css("thead th")))
+// This starts on People.
+pub fn enter_person(tab: BrowserTab, name: Str) {
+  tab.click("Add person")
+  tab.type("Name", name)
+  tab.click("Save")
+}
+
+// Each row of the table in this part of the page, with its cells joined by " | ".
+pub fn rows(tab: BrowserTab, part: Str = "body") -> List<Text> {
+  tab.texts(css("{part} tbody :is(td, th)"))
+    .chunks(tab.count(css("{part} thead th")))
     .list()
     .map(cells => cells.join(" | "))
 }
