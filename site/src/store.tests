@@ -15,7 +15,7 @@ test "a change that the browser couldn't keep isn't called saved" {
   expect tab.count(css(".toast")) == 0
 }
 
-test "nor is a whole register that it couldn't keep, or an undo or a redo" {
+test "a whole register, an undo or a redo that the browser couldn't keep isn't called done" {
   tab = open_small_office("/people")
   tab.set_storage_full(true)
 

@@ -55,7 +55,7 @@ test "a newcomer doesn't take the seat of someone who has one" {
   expect planned([machines(1)], [need(), need()], previous: [none, 0]).0 == [none, 0]
 }
 
-test "nor does one whose own seat has gone to a pin" {
+test "someone whose seat has gone to a pin doesn't take another's" {
   needs = [need(), need(), need(pin: 0)]
   expect planned([machines(1), machines(1)], needs, previous: [0, 1]).0 == [none, 1, 0]
 }
@@ -66,7 +66,7 @@ test "handing out a freed seat doesn't cost a colleague theirs" {
     == [none, 0, 0, none, none, 0, 0]
 }
 
-test "nor does it make two colleagues trade places" {
+test "handing out a spare seat doesn't make two colleagues trade places" {
   needs = [1, 1, 2, 2, 3, 3].map(user => need(user: user))
   expect planned([people(2), machines(4)], needs, previous: [1, 1, 1, 1, 0, 0]).0
     == [0, 0, 1, 1, 0, 0]

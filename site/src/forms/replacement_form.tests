@@ -138,7 +138,7 @@ test "two installations that become one keep the purchase that only one had" {
     == ["Draw 2024 | Bo-new | Bo | Flex", "Draw 2024 | Cy-desk | Cy | Uncovered"]
 }
 
-test "if the one that remains can't keep that purchase, the page says that it lost coverage" {
+test "a merged installation that can't keep its twin's purchase is said to have lost coverage" {
   tab = open_dialog(ann_laptop, [importing(["Lobby,,Draw,2024"])])
   choose(tab, "Lobby · Shared")
   tab.click("Replace computer")
@@ -190,7 +190,7 @@ test "a pin that couldn't be kept is named as soon as the successor is chosen" {
   expect tab.count(css("aside [aria-label=Pinned]")) == 1
 }
 
-test "so are two pins that disagree" {
+test "two pins that disagree are named as soon as the successor is chosen" {
   tab = open_dialog(ann_desk, [:pin(on_ann_desk, flex), :pin(on_lobby, old_box)])
   choose(tab, "Lobby · Shared")
   expect tab.texts(css("dialog .alert")) == [
@@ -219,7 +219,7 @@ test "nothing can be confirmed once another tab has removed the successor" {
   expect first.is_enabled("Replace computer")
 }
 
-test "nor once it has put another computer in the place of either" {
+test "nothing can be confirmed once another tab has put another computer in the place of either" {
   name = each("Bo-desk", "Lobby")
   tab = open_dialog(bo_desk)
   choose(tab, "Lobby · Shared")

@@ -44,7 +44,9 @@ test "after any changes, each program's shortfall is the least, and a reload mov
   expect accepted > 0
 }
 
-test "so it is in small offices with many overlapping purchases" (seed: u64) {
+test "under overlapping purchases, the shortfall stays the least, and a reload moves nothing" (
+  seed: u64,
+) {
   set_time_limit(120s)
   check_a_run(seed +% 1, register_of(tangled_office(seed)), 12, (_, _, after) => {
     expect_the_least(after)
@@ -53,7 +55,9 @@ test "so it is in small offices with many overlapping purchases" (seed: u64) {
 }
 
 // The second swap leaves even the order of the installations as it was.
-test "and when anyone's computers are swapped, and then swapped again" (seed: u64) {
+test "after anyone's computers are swapped twice, the shortfall is the least and survives a reload" (
+  seed: u64,
+) {
   set_time_limit(120s)
   var register = register_of(tangled_office(seed))
   for person in register.records.people.keys() {

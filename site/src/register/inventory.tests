@@ -172,7 +172,7 @@ test "a name that means no user imports just as a blank does" (hired: List<User>
     == imported(before, blanked.map(it => it.written())).records
 }
 
-test "any other name is a person, and so is one that the register has" {
+test "a name is a person unless it means no user and nobody in the register has it" {
   user = each(User.all)
   before = if each(false, true) { office_with([user]) } else { office_after([]) }
   after = imported(before, ["K1,{user.text},Draw,2024"])

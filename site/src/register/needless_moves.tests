@@ -93,7 +93,7 @@ test "what an edit doesn't touch keeps its purchase, unless moving covers more o
   check_a_run(seed +% 1, register_of(tangled_office(seed)), 20, check_an_edit)
 }
 
-test "so it does in the sample office" (seed: u64) {
+test "in the sample office, an edit doesn't needlessly move what it didn't touch" (seed: u64) {
   set_time_limit(120s)
   check_a_run(seed, sample_register(), 10, check_an_edit)
 }
