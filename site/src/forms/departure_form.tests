@@ -72,3 +72,23 @@ test "a computer that becomes shared doesn't take another's seat" {
   expect steps.rows(tab)
     == ["Draw 2024 | Ann-desk | Shared | Uncovered", "Draw 2024 | Lobby | Shared | Box"]
 }
+
+test "an agreement to unpin still counts after the computer is wiped and then kept again" {
+  tab = open_small_office("/people?open=2", [:pin(on_ann_desk, named)])
+  tab.click("Remove…")
+  tab.type(role(:field, "Ann-desk"), "Keep as it is, shared")
+  tab.click("Unpin from Ann's own seats: Draw 2020 on Ann-desk")
+  tab.type(role(:field, "Ann-desk"), "Wipe it (1 installation)")
+  tab.type(role(:field, "Ann-desk"), "Keep as it is, shared")
+  expect tab.is_enabled("Remove person")
+  tab.click("Remove person")
+  expect last_toast(tab) == "Ann was removed. 2 installations moved to another purchase."
+  tab.click("Installations")
+  expect steps.rows(tab) == [
+    "Draw 2020 | Ann-desk | Shared | Flex",
+    "Draw 2020 | Lobby | Shared | Old",
+    "Draw 2024 | Bo-desk | Bo | Named",
+  ]
+  tab.click("Computers")
+  expect steps.rows(tab).has("Ann-laptop | Shared | 0 | 0")
+}

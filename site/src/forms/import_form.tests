@@ -1,5 +1,5 @@
 import test_tabs { BrowserTab, css }
-import ../register/edits { sheet }
+import ../register/edits { importing, sheet }
 import ../register/records { Person }
 import ../ui/steps { open_small_office }
 
@@ -158,4 +158,22 @@ test "a heading with its columns in another order is refused, in either mode" {
   expect tab.texts(css("dialog .alert"))
     == ["Line 3 is a heading, but its columns aren't the first line's, in the same order."]
   expect tab.is_disabled(submit) and tab.stored(:unsent, "register") == before
+}
+
+test "a user column under another heading is ignored" {
+  tab = open_small_office("/installations")
+  paste(tab, "Computer;Username;Program;Edition\nAnn-tab;Ann;Draw;2024")
+  expect tab.texts(css(".additions li"))
+    == ["Adds 0 people, 1 computer and 1 installation. Nothing is removed."]
+  tab.click("Add to register")
+  expect steps.rows(tab).has("Draw 2024 | Ann-tab | Shared | Uncovered")
+  expect tab.texts(css("header nav .badge")) == ["1"]
+}
+
+test "a name with other inner spaces is another person, and one with outer spaces isn't" {
+  tab = open_small_office("/installations", [importing(["K1,Cy Lee,Draw,2024"])])
+  expect preview(tab, ["K2,Cy  Lee,Draw,2024", "K3, cy lee ,Draw,2024"]) == [
+    "Adds 1 person, 2 computers and 2 installations. Nothing is removed.",
+    "The shortfall goes from 1 to 3.",
+  ]
 }

@@ -288,3 +288,32 @@ test "swapping computers like for like leaves the shortfall as it was" {
     tab.reload()
   }
 }
+
+test "a heading alone changes nothing, until every computer is ticked for removal" {
+  tab = open_small_office("/installations")
+  start_update(tab, [])
+  expect notes(tab)[0] == "Nothing would change." and tab.is_disabled("Update register")
+  tab.click("Tick all")
+  expect counts(tab)[1] == "4 installations removed"
+  expect notes(tab)[1..] == [
+    "2 people would be left with no computer, and stay in People: Ann, Bo.",
+    "The shortfall stays at 0.",
+  ]
+  tab.click("Update register")
+  tab.click("Computers")
+  expect tab.count(css(".row-link")) == 0
+  tab.click("People")
+  expect tab.texts(css(".row-link")) == ["A Ann", "B Bo"]
+}
+
+test "a look at Add only keeps the ticks, but not the agreement to lose a pin" {
+  tab = open_small_office("/installations", [:pin(on_lobby, old_box)])
+  start_update(tab, ["Ann-desk,,,"])
+  tab.click("Select Lobby")
+  tab.click("I agree to lose this pin")
+  tab.click("Add only")
+  expect tab.count(css(".missing, .ending")) == 0 and tab.is_enabled("Add to register")
+  tab.click("Update to match")
+  expect tab.count(css(".additions")) == 0 and tab.is_visible("1 computer to remove")
+  expect not tab.is_checked("I agree to lose this pin") and tab.is_disabled("Update register")
+}

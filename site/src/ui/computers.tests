@@ -1,5 +1,5 @@
 import test_tabs { css, role }
-import ../register/office { ann_desk, draw_2024, lobby, on_lobby }
+import ../register/office { ann_desk, draw_2024, lobby, old_box, on_lobby }
 import ./steps { last_toast, open_small_office }
 
 with test_tabs
@@ -52,4 +52,22 @@ test "a program is installed on several computers, out of those that lack it" {
   tab.click("Save")
   expect steps.rows(tab)[1..3]
     == ["Draw 2020 | Ann-laptop | Ann | Named", "Draw 2020 | Bo-desk | Bo | Old"]
+}
+
+test "a shared computer's user reads Shared everywhere, but only the picker's search finds that" {
+  tab = open_small_office("/purchases?open={Int(old_box)}")
+  expect tab.texts(css("aside li :is(a, small)")) == ["Draw 2020 on Lobby", "Shared"]
+  tab.visit("/computers?open={Int(lobby)}")
+  expect tab.texts(css(".facts dd")) == ["Shared"]
+  tab.visit("/installations?open={Int(on_lobby)}")
+  expect tab.texts(css(".facts dd"))[..2] == ["Lobby", "Shared"]
+
+  tab.click("Add installations")
+  tab.type(role(:field, "Program"), "Draw 2024")
+  tab.type("Installed on", "shared")
+  expect tab.texts(css("[role=option]")) == ["Lobby · Shared"]
+
+  tab.visit("/computers")
+  tab.type("Search", "Shared")
+  expect tab.count(css(".row-link")) == 0 and tab.has_text(css("main"), "No results")
 }

@@ -1,6 +1,6 @@
 import test_tabs { css, open_tab }
 import ../register/office { flex, on_lobby }
-import ./steps { last_toast, open_small_office }
+import ./steps { enter_purchase, last_toast, open_imported, open_small_office }
 
 with test_tabs
 
@@ -72,4 +72,32 @@ test "a form can't overwrite what another tab has saved meanwhile" {
   second.type("Seats", "5")
   second.click("Save")
   expect first.is_disabled("Save") and first.has_text(css("dialog"), "changed in another tab")
+}
+
+test "removing a purchase uncovers just what it covered" {
+  tab = open_imported("/purchases", ["K1,,Draw,2024", "K2,,Draw,2024", "K3,,Draw,2024"], [])
+  enter_purchase(tab, "Box", "Draw 2024", 1, "Per machine")
+  enter_purchase(tab, "Pack", "Draw 2024", 2, "Per machine")
+  tab.click("Box")
+  expect tab.texts(css("aside li a")) == ["Draw 2024 on K1"]
+  tab.click("Remove")
+  expect last_toast(tab)
+    == "Purchase removed. 1 installation lost coverage. The shortfall went from 0 to 1."
+  tab.click("Installations")
+  expect steps.rows(tab) == [
+    "Draw 2024 | K1 | Shared | Uncovered",
+    "Draw 2024 | K2 | Shared | Pack",
+    "Draw 2024 | K3 | Shared | Pack",
+  ]
+}
+
+test "a purchase that nothing needs moves nothing, and stays spare" {
+  tab = open_small_office("/installations")
+  before = steps.rows(tab)
+  tab.click("Purchases")
+  enter_purchase(tab, "Solo", "Draw 2024", 1, "Per person")
+  expect last_toast(tab) == "Purchase saved."
+  expect steps.rows(tab).has("Solo | Draw 2024 | 1 person | 0 | 1")
+  tab.click("Installations")
+  expect steps.rows(tab) == before
 }

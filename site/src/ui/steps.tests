@@ -38,6 +38,16 @@ pub fn enter_person(tab: BrowserTab, name: Str) {
   tab.click("Save")
 }
 
+// This starts on Purchases. `counted` is "Per machine" or "Per person".
+pub fn enter_purchase(tab: BrowserTab, name: Str, software: Str, seats: Int, counted: Str) {
+  tab.click("Add purchase")
+  tab.type("Name", name)
+  tab.type("Program", software)
+  tab.type("Seats", "{seats}")
+  tab.type("Counted", counted)
+  tab.click("Save")
+}
+
 // Each row of the table in this part of the page, with its cells joined by " | ".
 pub fn rows(tab: BrowserTab, part: Str = "body") -> List<Text> {
   tab.texts(css("{part} tbody :is(td, th)"))
