@@ -1,11 +1,11 @@
 // A floor of 0 would meet the claim, so these show that it's as high as it should be.
 import ./examples { machines, need, people }
-import ./planner
+import ./prices { prices_for }
 import ./terms { License }
 
 fn floor_of(licenses: [License], needs: [Need]) -> Int {
   problem = Problem { licenses, needs }
-  shortfall_floor(problem, 1, planner.prices_for(problem, 1, needs.size))
+  shortfall_floor(problem, 1, prices_for(problem, 1, needs.size))
 }
 
 test "with nothing bought, every need goes without" {

@@ -1,4 +1,5 @@
 // Holds needs where they were before an edit, as if they were pinned there.
+import ./seats { seats_taken }
 import ./terms { Assignment, Problem }
 
 // What an edit did to a need, from least to most. One that's `merged` has taken over another's
@@ -31,17 +32,4 @@ pub fn holds(problem: Problem, earlier: [Size?], contacts: [Contact]) -> List<As
   }
 
   found
-}
-
-// How many of each license's seats an assignment uses.
-pub fn seats_taken(problem: Problem, assignment: [Size?]) -> List<Int> {
-  var taken = List.filled(problem.licenses.size, 0), holders = Set<(Size, Int?)>()
-  for at, need in problem.needs {
-    license = assignment[at] else continue
-    if problem.licenses[license].basis == :per_machine or holders.add((license, need.user)) {
-      taken[license] += 1
-    }
-  }
-
-  taken
 }

@@ -1,6 +1,22 @@
 // Takes back the moves that a plan can do without. The search knows nothing of who had which seat,
 // so its plan may differ from the last one in many ways that gain nothing.
+import ./seats { seats_by_user }
 import ./terms { Assignment, Problem }
+
+// A chain of moves can be longer than it had to be. So a taker that lost its wish gets it back from
+// one that never wished for that seat, if the two can swap.
+pub fn swap_back(edit places: List<Size?>, options: [List<Size>], wishes: [Size?]) {
+  for taker, wish in wishes {
+    place = places[taker] else continue
+    if wish == place or not options[taker].has(wish else continue) { continue }
+    for other in 0..wishes.size {
+      if places[other] == wish and wishes[other] != wish and options[other].has(place) {
+        places.swap(taker, other)
+        break
+      }
+    }
+  }
+}
 
 // How many sets of moves are tried for each that might be taken back.
 const most_sets = 200
@@ -108,4 +124,14 @@ fn smallest_set_with(first: Size, kinds: [Kind], room: Usage) -> List<Size>? {
   }
 
   none
+}
+
+// A need has no reason to move between two seats that its user holds.
+pub fn stay_in_held_seats(problem: Problem, earlier: [Size?], edit wishes: Assignment) {
+  held = seats_by_user(problem, wishes)
+  for at, need in problem.needs {
+    (some(license), some(user), none) = (earlier[at], need.user, need.pin) else continue
+    is_held = held.get(user) is some(seats) and seats.has(license)
+    if is_held and problem.licenses[license].can_cover(need) { wishes[at] = license }
+  }
 }

@@ -4,7 +4,9 @@ import ./examples {
 }
 import ./floor { shortfall_floor }
 import ./model { least_shortfall }
+import ./prices { prices_for }
 import ./settle { settle }
+import ./terms { License }
 
 fn planned(
   licenses: [License],

@@ -4,6 +4,7 @@
 // what's cheapest for them, as if seats never ran out. In a real assignment they'd pay at least as
 // much, and at most the price of all the seats would go on seats. The rest has to be fines. That's
 // so at any prices, and they're adjusted to make it as large as possible (Lagrangian relaxation).
+import ./pins { Unpinned }
 import ./terms { License, Need, Problem }
 
 // It's large so that a price can be a whole number, and no sum is ever rounded.
@@ -13,6 +14,16 @@ const rounds = 400
 
 // A price for each license, and how many fines those force.
 pub data Market { prices: List<Size>, floor: Int }
+
+// The prices from which floor.stet is likeliest to show that a program's shortfall can't be less.
+pub fn prices_for(problem: Problem, program: Int, shortfall: Int) -> List<Size> {
+  var prices = Market.of(Unpinned(problem, program).rest, shortfall).prices
+  for at, license in problem.licenses {
+    if license.program != program { prices[at] = 0 }
+  }
+
+  prices
+}
 
 // Stops early if the floor reaches `best_known`. The problem has only one program, and no pins.
 pub fn Market.of(problem: Problem, best_known: Int) -> Market {

@@ -1,7 +1,7 @@
 // Which purchase covers each installation. Every screen reads this.
 import ../engine/floor { shortfall_floor }
 import ../engine/matching
-import ../engine/planner
+import ../engine/prices { prices_for }
 import ../engine/rules
 import ../engine/settle { Settlement, settle }
 import ../engine/terms { Problem }
@@ -163,7 +163,7 @@ pub fn Coverage.doubts(self) -> Map<ProgramId, Int> {
   for program, _ in @records.programs {
     short = @shortfall_of(program)
     if short == 0 or @searched.get(program) == short { continue }
-    prices = planner.prices_for(@problem, Int(program), short)
+    prices = prices_for(@problem, Int(program), short)
     floor = shortfall_floor(@problem, Int(program), prices)
     if floor < short { doubts[program] = short - floor }
   }
