@@ -31,7 +31,7 @@ spec fn worth_below(worths: [Size], other: [Size?], licenses: Int, needs: Int) -
 }
 
 spec fn worth_on(worths: [Size], other: [Size?], license: Int, needs: Int) -> Int {
-  range_list(0, needs).sum(at => if other.get(at) is some(some(held)) and held == license {
+  range_list(0, needs).sum(at => if other.get(at) is some(some(used)) and used == license {
     worths.get(at) else 0
   } else {
     0
@@ -150,7 +150,7 @@ proof fn shares_add_up(
   )
   sum_le(
     needs,
-    at => if other.get(at) is some(some(held)) and held == license {
+    at => if other.get(at) is some(some(used)) and used == license {
       worths.get(at) else 0
     } else {
       0

@@ -1,35 +1,51 @@
 // Holds needs where they were before an edit, as if they were pinned there.
 import ./seats { seats_taken }
-import ./terms { Assignment, Problem }
+import ./terms { Assignment, Need, Problem }
 
 // What an edit did to a need, from least to most. One that's `merged` has taken over another's
 // license.
 pub type Contact = untouched | merged | touched
 
-// The pins of each way to hold more needs than the problem's own pins do. The first holds all that
-// it can, and each one after lets go of those that the edit had most to do with.
-pub fn holds(problem: Problem, earlier: [Size?], contacts: [Contact]) -> List<Assignment> {
-  var held: Assignment = problem.needs.map(need => need.pin), found = List<Assignment>()
+// The problem's own pins, and one more for each need that's held.
+pub type Hold { pins: Assignment }
+
+// The first hold is the tightest, and has every need that can stay. Each one after lets go of those
+// that the edit had most to do with. There are none if no need can be held.
+pub fn holds_for(problem: Problem, previous: [Size?], contacts: [Contact]) -> List<Hold> {
+  var pins: Assignment = problem.needs.map(need => need.pin), holds = List<Hold>()
   for contact in Contact.all {
-    var asked = copy held
+    var tighter = copy pins
     for at, need in problem.needs {
-      (none, some(license)) = (held[at], earlier[at]) else continue
+      (none, some(license)) = (pins[at], previous[at]) else continue
       if contacts[at] == contact and problem.licenses[license].can_cover(need) {
-        asked[at] = license
+        tighter[at] = license
       }
     }
 
     // A license that hasn't room for them all holds none of them, and leaves that to the search.
-    taken = seats_taken(problem, asked)
-    for at, edit wish in asked {
-      if wish is some(license) and taken[license] > problem.licenses[license].seats {
-        wish = held[at]
+    taken = seats_taken(problem, tighter)
+    for at, edit pin in tighter {
+      if pin is some(license) and taken[license] > problem.licenses[license].seats {
+        pin = pins[at]
       }
     }
 
-    if asked != held { found.insert(0, asked) }
-    held = asked
+    if tighter != pins { holds.insert(0, Hold { pins: tighter }) }
+    pins = tighter
   }
 
-  found
+  holds
+}
+
+pub fn Hold.is_kept_by(self, plan: [Size?]) -> Bool {
+  for at, pin in @pins {
+    if pin is not none and plan[at] != pin { return false }
+  }
+
+  true
+}
+
+pub fn Hold.applied_to(self, problem: Problem) -> Problem {
+  needs = List.filled_by(@pins.size, at => Need { ..problem.needs[at], pin: @pins[at] })
+  Problem { licenses: problem.licenses, needs }
 }

@@ -166,7 +166,7 @@ fn Matching.make_room(edit self, pool: Size, edit tried: List<Bool>) -> Bool {
   proved require pool < @seats.size and tried.size == @seats.size and not tried[pool]
   claim @searched_from(old self, old tried, tried, result) and tried[pool]
   claim every other, place in old @places {
-    if place is some(held) and (old tried)[held] { @places[other] == place }
+    if place is some(taken) and (old tried)[taken] { @places[other] == place }
   }
 
   claim if result { @has_room(pool) }

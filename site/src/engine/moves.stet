@@ -1,16 +1,16 @@
-// Takes back the moves that a plan can do without. The search knows nothing of who had which seat,
-// so its plan may differ from the last one in many ways that gain nothing.
+// Three ways to take back the moves that a plan can do without. The top of planner.stet says when
+// each one acts, and why it's needed.
 import ./seats { seats_by_user }
 import ./terms { Assignment, Problem }
 
-// A chain of moves can be longer than it had to be. So a taker that lost its wish gets it back from
-// one that never wished for that seat, if the two can swap.
-pub fn swap_back(edit places: List<Size?>, options: [List<Size>], wishes: [Size?]) {
-  for taker, wish in wishes {
+// A chain of moves can be longer than it had to be. So a taker that lost its previous place gets it
+// back from one that's new to that place, if the two can swap.
+pub fn swap_back(edit places: List<Size?>, options: [List<Size>], previous: [Size?]) {
+  for taker, was in previous {
     place = places[taker] else continue
-    if wish == place or not options[taker].has(wish else continue) { continue }
-    for other in 0..wishes.size {
-      if places[other] == wish and wishes[other] != wish and options[other].has(place) {
+    if was == place or not options[taker].has(was else continue) { continue }
+    for other in 0..previous.size {
+      if places[other] == was and previous[other] != was and options[other].has(place) {
         places.swap(taker, other)
         break
       }
@@ -72,8 +72,9 @@ fn parties(problem: Problem) -> List<List<Size>> {
 fn usage(problem: Problem, assignment: [Size?], party: [Size]) -> Usage {
   var seats = List.filled(problem.licenses.size, 0)
   for at in party {
-    held = assignment[at] else continue
-    seats[held] = if problem.licenses[held].basis == :per_person { 1 } else { seats[held] + 1 }
+    license = assignment[at] else continue
+    is_per_person = problem.licenses[license].basis == :per_person
+    seats[license] = if is_per_person { 1 } else { seats[license] + 1 }
   }
 
   seats + [party.count(at => assignment[at] is none), seats.sum()]
@@ -94,7 +95,7 @@ fn kinds_of_move(
   var kinds = Map<(Usage, Bool), Kind>()
   for party in all {
     is_forced = party.any(at => {
-      previous[at] is some(held) and not problem.licenses[held].can_cover(problem.needs[at])
+      previous[at] is some(license) and not problem.licenses[license].can_cover(problem.needs[at])
     })
 
     if is_forced or party.all(at => plan[at] == previous[at]) { continue }
@@ -126,12 +127,12 @@ fn smallest_set_with(first: Size, kinds: [Kind], room: Usage) -> List<Size>? {
   none
 }
 
-// A need has no reason to move between two seats that its user holds.
-pub fn stay_in_held_seats(problem: Problem, earlier: [Size?], edit wishes: Assignment) {
-  held = seats_by_user(problem, wishes)
+// A need has no reason to move between two per-person seats that its user has.
+pub fn return_to_own_seats(problem: Problem, previous: [Size?], edit plan: Assignment) {
+  user_seats = seats_by_user(problem, plan)
   for at, need in problem.needs {
-    (some(license), some(user), none) = (earlier[at], need.user, need.pin) else continue
-    is_held = held.get(user) is some(seats) and seats.has(license)
-    if is_held and problem.licenses[license].can_cover(need) { wishes[at] = license }
+    (some(license), some(user), none) = (previous[at], need.user, need.pin) else continue
+    has_seat = user_seats.get(user) is some(seats) and seats.has(license)
+    if has_seat and problem.licenses[license].can_cover(need) { plan[at] = license }
   }
 }

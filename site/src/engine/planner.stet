@@ -1,21 +1,36 @@
-// Works out what to wish for: as much covered as can be, with as little moved as that allows.
-// Nothing here is proved, since settle.stet has the last word.
+// Plans one program's coverage: as much covered as can be, with as little moved as that allows.
+// Nothing here is proved, since a plan is only a wish, and settle.stet has the last word.
+//
+// The search for bundles knows nothing of the previous assignment. A plan starts from that
+// assignment, and follows the search only where `is_worth_moving` says so. That can still move
+// needs for no gain, so four things keep them in place, in this order:
+//
+// 1. `swap_back`, after each matching, shortens a chain of moves that made room for a newcomer, by
+//    giving the newcomer a different seat. It can't change which needs share a seat.
+// 2. `take_back_needless`, in `revise`, puts whole people back as they were, shared seats and all.
+//    It can't find anyone a different seat, put back part of a person, or see what pins decided.
+// 3. `return_to_own_seats`, at the end of each plan, puts back a single need if its user still has
+//    the per-person seat that covered it. Seating and pins both favor a user's widest seat.
+// 4. Holds come last, and only if the plan has still moved someone who might have stayed. A need
+//    that the edit displaced may have taken another's seat, and has nowhere to be put back to. So
+//    `plan_with_holds` plans again, with 1 to 3, as if the others were pinned. Holds alone wouldn't
+//    do, since covering one more lets go of many at once.
 import ./bundles { Bundle, Choice }
-import ./holds { Contact, holds }
-import ./moves { stay_in_held_seats, take_back_needless }
+import ./holds { Contact, Hold, holds_for }
+import ./moves { return_to_own_seats, take_back_needless }
 import ./pins { Unpinned }
 import ./seating { arrange }
 import ./seats { bundles_in }
-import ./terms { Assignment, Need, Problem }
+import ./terms { Assignment, Problem }
 
 // Either the search tried every way, or the best plan might cover `doubt` more, which is usually 0.
 pub type Outcome = tried_all(least_shortfall: Int) | within(doubt: Int)
 
-// Revises the wishes of one program's needs, which begin as what covered them before.
+// Replaces the previous assignment of one program's needs with a plan, and leaves the others alone.
 pub fn replan(
   problem: Problem,
   program: Int,
-  edit wishes: Assignment,
+  edit assignment: Assignment,
   contacts: [Contact],
   effort: Int = bundles.usual_effort,
 ) -> Outcome {
@@ -25,42 +40,39 @@ pub fn replan(
   }
 
   part = Problem { licenses: problem.licenses, needs: own.map(at => problem.needs[at]) }
-  earlier = own.map(at => wishes[at])
-  free = Search(part, program, effort)
-  var plan = free.plan_from(earlier)
+  previous = own.map(at => assignment[at])
+  search = Search(part, program, effort)
+  var plan = search.plan_from(previous)
 
-  // The search doesn't know who had which seat, so it may disturb some for no gain. Then the plan
-  // starts with everyone held in place, and lets go only as far as that's worth it.
-  ways = holds(part, earlier, own.map(at => contacts[at]))
-  if ways is [tightest, ..] and not keeps(plan, tightest) {
-    var calm = Search(pinned(part, tightest), program, effort).plan_from(earlier)
-    for pins in ways[1..] {
-      looser = Search(pinned(part, pins), program, effort)
-      calm = looser.improve(calm, looser.plan_from(earlier))
-    }
-
-    plan = free.improve(calm, plan)
+  holds = holds_for(part, previous, own.map(at => contacts[at]))
+  if holds is [tightest, ..] and not tightest.is_kept_by(plan) {
+    held_plan = plan_with_holds(part, program, previous, holds, effort)
+    plan = search.improve(held_plan, plan)
   }
 
-  for index, at in own { wishes[at] = plan[index] }
-  if free.choice.is_exhaustive {
-    :tried_all(free.choice.floor)
+  for index, at in own { assignment[at] = plan[index] }
+  if search.choice.is_exhaustive {
+    :tried_all(search.choice.floor)
   } else {
-    :within(uncovered(plan) - free.choice.floor)
+    :within(uncovered(plan) - search.choice.floor)
   }
 }
 
-fn keeps(plan: [Size?], pins: [Size?]) -> Bool {
-  for at, pin in pins {
-    if pin is not none and plan[at] != pin { return false }
+// Starts with the tightest hold, and lets go only as far as that covers more or frees a seat.
+fn plan_with_holds(
+  problem: Problem,
+  program: Int,
+  previous: [Size?],
+  holds: [Hold],
+  effort: Int,
+) -> Assignment {
+  var plan = Search(holds[0].applied_to(problem), program, effort).plan_from(previous)
+  for hold in holds[1..] {
+    search = Search(hold.applied_to(problem), program, effort)
+    plan = search.improve(plan, search.plan_from(previous))
   }
 
-  true
-}
-
-fn pinned(problem: Problem, pins: [Size?]) -> Problem {
-  needs = List.filled_by(pins.size, at => Need { ..problem.needs[at], pin: pins[at] })
-  Problem { licenses: problem.licenses, needs }
+  plan
 }
 
 // The best bundles that were found for the needs that one program's pins leave open.
@@ -75,17 +87,18 @@ fn Search.plan_from(self, previous: [Size?]) -> Assignment {
   var plan = copy @unpinned.decided
   revised = revise(@unpinned.rest, @choice.bundles, @unpinned.open.map(at => previous[at]))
   for index, at in @unpinned.open { plan[at] = revised[index] }
-  stay_in_held_seats(@problem, previous, edit plan)
+  return_to_own_seats(@problem, previous, edit plan)
   plan
 }
 
-// Takes this search's `own` plan if that covers more, and otherwise only frees what seats it can.
-fn Search.improve(self, plan: Assignment, own: Assignment) -> Assignment {
-  next = if uncovered(own) < uncovered(plan) { own } else { @plan_from(plan) }
+// Gives up `plan` for its rival if that covers more, and otherwise only frees what seats it can.
+fn Search.improve(self, plan: Assignment, rival: Assignment) -> Assignment {
+  next = if uncovered(rival) < uncovered(plan) { rival } else { @plan_from(plan) }
   if is_worth_moving(@problem, plan, next) { next } else { plan }
 }
 
-// Goes from the previous plan toward the chosen bundles, by just the moves that are worth making.
+// Goes from the previous assignment toward the chosen bundles, by just the moves that are worth
+// making.
 fn revise(problem: Problem, chosen: [Bundle], previous: [Size?]) -> Assignment {
   var plan = arrange(problem, bundles_in(problem, previous), previous)
   var next = arrange(problem, chosen, previous)

@@ -6,7 +6,7 @@ import ./floor { shortfall_floor }
 import ./model { least_shortfall }
 import ./prices { prices_for }
 import ./settle { settle }
-import ./terms { License }
+import ./terms { License, Need }
 
 fn planned(
   licenses: [License],
@@ -16,9 +16,9 @@ fn planned(
 ) -> (Assignment, Int) {
   problem = Problem { licenses, needs }
   if problem.bad_pin() is not none { panic("the test's pins have to fit") }
-  var wishes: Assignment = previous + List<Size?>.filled(needs.size - previous.size, none)
-  outcome = replan(problem, 1, edit wishes, needs.map(_ => Contact.untouched), effort)
-  plan = settle(problem, wishes).assignment
+  var assignment: Assignment = previous + List<Size?>.filled(needs.size - previous.size, none)
+  outcome = replan(problem, 1, edit assignment, needs.map(_ => Contact.untouched), effort)
+  plan = settle(problem, assignment).assignment
   short = uncovered(plan)
   if outcome is :tried_all(least) { return (plan, short - least) }
   (plan, short - shortfall_floor(problem, 1, prices_for(problem, 1, short)))

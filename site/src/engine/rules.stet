@@ -72,7 +72,7 @@ pub spec fn holders_use_their_seats(
   every license, users in holders {
     users.all_distinct(user => user) and every user in users {
       any at, need in problem.needs {
-        need.user == user and assignment.get(at) is some(some(held)) and held == license
+        need.user == user and assignment.get(at) is some(some(used)) and used == license
       }
     }
   }

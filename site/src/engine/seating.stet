@@ -31,13 +31,13 @@ pub fn arrange(problem: Problem, chosen: [Bundle], previous: [Size?]) -> Assignm
 }
 
 // Returns the takers that get a seat, each with its license.
-fn seat(problem: Problem, takers: [Bundle], wishes: [Size?]) -> List<(Bundle, Size)> {
+fn seat(problem: Problem, takers: [Bundle], previous: [Size?]) -> List<(Bundle, Size)> {
   seats = problem.licenses.map(license => license.seats)
   offered = narrowest_first(problem.licenses)
   options =
     takers.map(taker => offered.filter(at => can_seat(problem, problem.licenses[at], taker)))
-  var places = matching.fill(seats, options, List<Size?>.filled(takers.size, none), wishes)
-  swap_back(edit places, options, wishes)
+  var places = matching.fill(seats, options, List<Size?>.filled(takers.size, none), previous)
+  swap_back(edit places, options, previous)
 
   var seated = List<(Bundle, Size)>()
   for at, taker in takers { seated.push((taker, places[at] else continue)) }

@@ -113,12 +113,12 @@ fn Register.replan(edit self, programs: [ProgramId], contacts: Contacts = Map())
 
   problem = problem_of(@records)
   ids = @records.installations.keys()
-  var wishes = ids.map(id => position_of(@records, @assignments.get(id)))
+  var assignment = ids.map(id => position_of(@records, @assignments.get(id)))
   in_order = ids.map(id => contacts.get(id) else Contact.untouched)
   for program in programs {
     @searched.swap_remove(program)
     @doubts.swap_remove(program)
-    match planner.replan(problem, Int(program), edit wishes, in_order) {
+    match planner.replan(problem, Int(program), edit assignment, in_order) {
       :tried_all(least) => @searched[program] = least
       :within(doubt) => @doubts[program] = doubt
     }
@@ -128,7 +128,7 @@ fn Register.replan(edit self, programs: [ProgramId], contacts: Contacts = Map())
   @searched = @searched.filter((program, _) => @records.programs.has(program))
   @assignments.clear()
   for at, id in ids {
-    @assignments[id] = @records.purchases.key_at(wishes[at] else continue)
+    @assignments[id] = @records.purchases.key_at(assignment[at] else continue)
   }
 }
 
