@@ -1,6 +1,7 @@
 // Removes a person, after showing what that would do.
-import ../register/changes { Change, Departure, Fate }
+import ../register/changes { Change }
 import ../register/coverage { Coverage }
+import ../register/departure { Departure, Fate }
 import ../register/freed { Freed, freed_by }
 import ../register/impact { Impact, Shift, installations }
 import ../register/records { ComputerId, InstallationId, PersonId }

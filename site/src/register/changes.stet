@@ -1,4 +1,5 @@
 // Each thing that the manager can do to the records.
+import ./departure { Departure }
 import ./inventory { Line, add_inventory }
 import ./records {
   Computer, ComputerId, EditionId, Installation, InstallationId, Person, PersonId, Program,
@@ -29,65 +30,51 @@ pub type Change =
   | save_view(SavedView)
   | remove_view(name: Text)
 
-// What becomes of a departing person's computer.
-pub type Fate = wiped | shared | handed_to(PersonId)
-
-// A computer with no fate is wiped. `released` has the pins that the manager agreed to give up.
-pub data Departure {
-  person: PersonId,
-  fates: Map<ComputerId, Fate> = Map(),
-  released: List<InstallationId> = [],
-}
-
-// Whether the manager is asking for this very pin to go.
-pub spec fn Change.releases_pin(self, id: InstallationId) -> Bool {
+// What a change may do to the installations, pins and computers. An update, a replacement and a
+// departure each have their own rules, in their own files. Every other change is a simple edit.
+pub spec fn Change.does_just_as_asked(self, before: Records, after: Records) -> Bool {
   match self {
-    :unpin(named) => named == id
-    :depart(departure) => departure.released.has(id)
-    else => false
+    :update(update) => update.does_just_as_asked(before, after)
+    :replace_computer(replacement) => replacement.does_just_as_asked(before, after)
+    :depart(departure) => departure.does_just_as_asked(before, after)
+    else => edit_spares_installations(self, before, after)
+      and edit_spares_pins(self, before, after)
+      and if before.has_fresh_computer_ids() { edit_spares_computers(self, before, after) }
   }
 }
 
-// Whether the manager is asking for this very installation to go.
-pub spec fn Change.removes(self, records: Records, id: InstallationId) -> Bool {
+// Whether a simple edit asks for this very installation to go.
+spec fn edit_removes(change: Change, records: Records, id: InstallationId) -> Bool {
   installation = records.installations.get(id) else return false
-  match self {
+  match change {
     :uninstall(named) => named == id
     :remove_program(program) => installation.software.program == program
     :remove_computer(computer) => installation.computer == computer
-    :replace_computer(replacement) => replacement.absorbs(records, id)
-    :depart(departure) => records.user_of(installation) == departure.person
-      and departure.fates.get(installation.computer) is none | some(:wiped)
     else => false
   }
 }
 
-// The installations that a change removes are gone. Each other one is still of the same program, on
-// the same computer unless that's replaced, and of the same edition unless the change gives it
-// another.
-pub spec fn Change.spares_installations(self, before: Records, after: Records) -> Bool {
-  if self is :update(update) { return update.spares_installations(before, after) }
+// The installations that a simple edit removes are gone. Each other one stays as it was, unless the
+// edit gives it another edition.
+spec fn edit_spares_installations(change: Change, before: Records, after: Records) -> Bool {
   every id, was in before.installations {
-    if @removes(before, id) {
+    if edit_removes(change, before, id) {
       not after.installations.has(id)
-    } else if self is :change_edition(named, edition) and named == id {
+    } else if change is :change_edition(named, edition) and named == id {
       after.installations.get(id)
         == Installation { ..was, software: Software { ..was.software, edition } }
-    } else if self is :replace_computer(replacement) {
-      after.installations.get(id) == replacement.moved(was)
     } else {
       after.installations.get(id) == was
     }
   }
 }
 
-// No pin is made, moved or dropped, unless the change names it or removes its installation.
-pub spec fn Change.spares_pins(self, before: Records, after: Records) -> Bool {
-  if self is :update(update) { return update.spares_pins(before, after) }
+// A simple edit doesn't make, move or drop a pin, unless it names it or removes its installation.
+spec fn edit_spares_pins(change: Change, before: Records, after: Records) -> Bool {
   every id: InstallationId {
-    if self is :pin(named, purchase) and named == id {
+    if change is :pin(named, purchase) and named == id {
       after.pins.get(id) == purchase
-    } else if @releases_pin(id) or @removes(before, id) {
+    } else if change == :unpin(id) or edit_removes(change, before, id) {
       not after.pins.has(id)
     } else {
       after.pins.get(id) == before.pins.get(id)
@@ -95,7 +82,18 @@ pub spec fn Change.spares_pins(self, before: Records, after: Records) -> Bool {
   }
 }
 
-// No purchase is altered or lost, unless the change names it or removes its program.
+// A simple edit doesn't lose or alter a computer, unless it names it.
+spec fn edit_spares_computers(change: Change, before: Records, after: Records) -> Bool {
+  every id, was in before.computers {
+    match change {
+      :save_computer(some(named), computer) if named == id => after.computers.get(id) == computer
+      :remove_computer(named) if named == id => not after.computers.has(id)
+      else => after.computers.get(id) == was
+    }
+  }
+}
+
+// No change of any kind alters or loses a purchase, unless it names it or removes its program.
 pub spec fn Change.spares_purchases(self, before: Records, after: Records) -> Bool {
   every id, was in before.purchases {
     match self {
@@ -103,23 +101,6 @@ pub spec fn Change.spares_purchases(self, before: Records, after: Records) -> Bo
       :remove_purchase(named) if named == id => not after.purchases.has(id)
       :remove_program(program) if was.software.program == program => not after.purchases.has(id)
       else => after.purchases.get(id) == was
-    }
-  }
-}
-
-// No computer is lost or altered, unless the change names it or its user departs.
-pub spec fn Change.spares_computers(self, before: Records, after: Records) -> Bool {
-  if self is :update(update) { return update.spares_computers(before, after) }
-  every id, was in before.computers {
-    match self {
-      :save_computer(some(named), computer) if named == id => after.computers.get(id) == computer
-      :remove_computer(named) if named == id => not after.computers.has(id)
-      :replace_computer(replacement) if replacement.computer == id => not after.computers.has(id)
-      :depart(departure) if was.user == departure.person => after.computers.get(id) == Computer {
-        ..was,
-        user: if departure.fates.get(id) is some(:handed_to(heir)) { heir } else { none },
-      }
-      else => after.computers.get(id) == was
     }
   }
 }
@@ -138,17 +119,9 @@ pub spec fn Change.invents_no_purchase(self, before: Records, after: Records) ->
 pub fn Change.apply(self, edit records: Records) fails Refusal {
   proved require records.has_fresh_ids() and pins_are_linked(records)
   proved require records.repeats_no_installation()
-  claim if succeeds { @spares_installations(old records, records) }
-  claim if succeeds { @spares_pins(old records, records) }
+  claim if succeeds { @does_just_as_asked(old records, records) }
   claim if succeeds { @spares_purchases(old records, records) }
-  claim if succeeds and (old records).has_fresh_computer_ids() {
-    @spares_computers(old records, records)
-  }
-
   claim if succeeds { @invents_no_purchase(old records, records) }
-  claim if succeeds and self is :replace_computer(replacement) {
-    replacement.keeps_every_rule(old records, records)
-  }
 
   if @edits_missing_record(records) { fail Refusal.gone }
   match self {
@@ -164,14 +137,14 @@ pub fn Change.apply(self, edit records: Records) fails Refusal {
     :change_edition(id, edition) => records.installations[id].software.edition = edition
     :pin(id, purchase) => records.pins[id] = purchase
     :unpin(id) => records.pins.swap_remove(id)
-    :uninstall(id) => uninstall(edit records, [id])
+    :uninstall(id) => records.uninstall([id])
     :remove_program(id) => {
-      uninstall(edit records, records.installed(it => it.software.program == id))
+      records.uninstall(records.installed(it => it.software.program == id))
       records.purchases.retain((_, purchase) => purchase.software.program != id)
       records.programs.swap_remove(id)
     }
     :remove_computer(id) => {
-      uninstall(edit records, records.installed(it => it.computer == id))
+      records.uninstall(records.installed(it => it.computer == id))
       records.computers.swap_remove(id)
     }
     :replace_computer(replacement) => replacement.apply(edit records)
@@ -204,58 +177,4 @@ fn install(edit records: Records, software: Software, computers: [ComputerId]) {
   for computer in computers {
     records.installations[InstallationId(records.new_id())] = Installation { computer, software }
   }
-}
-
-fn uninstall(edit records: Records, ids: [InstallationId]) {
-  claim every id: InstallationId {
-    records.pins.get(id) == if ids.has(id) { none } else { (old records).pins.get(id) }
-  }
-
-  claim every id: InstallationId {
-    records.installations.get(id)
-      == if ids.has(id) { none } else { (old records).installations.get(id) }
-  }
-
-  records.installations.retain((id, _) => not ids.has(id))
-  records.pins.retain((id, _) => not ids.has(id))
-}
-
-fn Departure.fate(self, computer: ComputerId) -> Fate { @fates.get(computer) else :wiped }
-
-fn Departure.apply(self, edit records: Records) {
-  claim Change.depart(self).spares_installations(old records, records)
-  claim Change.depart(self).spares_pins(old records, records)
-  claim Change.depart(self).spares_computers(old records, records)
-
-  wiped = records.computers_of(@person).filter(id => @fate(id) == :wiped)
-  removed = records.installed(it => wiped.has(it.computer))
-  prove every id, installation in records.installations {
-    removed.has(id) == wiped.has(installation.computer)
-  }
-
-  prove every id: InstallationId { removed.has(id) == Change.depart(self).removes(records, id) }
-  uninstall(edit records, removed)
-  records.pins.retain((id, _) => not @released.has(id))
-  records.people.swap_remove(@person)
-  theirs = records.computers_of(@person)
-  for at, id in theirs {
-    invariant every other, was in (old records).computers {
-      records.computers.get(other)
-        == if theirs[..at].has(other) {
-          Computer { ..was, user: if @fate(other) is :handed_to(heir) { heir } else { none } }
-        } else {
-          was
-        }
-    }
-
-    records.computers[id].user = if @fate(id) is :handed_to(heir) { heir } else { none }
-  }
-}
-
-// The pins that hold the person's own seats, on computers that keep their programs.
-pub fn Departure.personal_pins(self, records: Records) -> List<InstallationId> {
-  kept = records.computers_of(@person).filter(id => @fate(id) != :wiped)
-  records.installed(it => kept.has(it.computer)).filter(id => {
-    records.pins.get(id) is some(pin) and records.purchases[pin].basis == :per_person
-  })
 }

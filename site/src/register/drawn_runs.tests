@@ -1,6 +1,7 @@
 // Draws runs of every kind of change, for tests to check.
 import random { Rng }
-import ./changes { Change, Departure, Fate }
+import ./changes { Change }
+import ./departure { Departure, Fate }
 import ./edits { agreed, replacing }
 import ./inventory { Line }
 import ./records { Computer, ComputerId, Person, Program, Purchase, Records }

@@ -1,4 +1,4 @@
-import ./changes { Departure, Fate }
+import ./departure { Departure, Fate }
 import ./office { ann, ann_laptop, bo, flex, named, office_after }
 
 test "a seat that someone else leaves for the freed one is listed too" {

@@ -66,6 +66,20 @@ pub fn Records.new_id(edit self) -> Int {
   @last_id
 }
 
+// Removes the installations, and their pins.
+pub fn Records.uninstall(edit self, ids: [InstallationId]) {
+  claim every id: InstallationId {
+    @pins.get(id) == if ids.has(id) { none } else { (old self).pins.get(id) }
+  }
+
+  claim every id: InstallationId {
+    @installations.get(id) == if ids.has(id) { none } else { (old self).installations.get(id) }
+  }
+
+  @installations.retain((id, _) => not ids.has(id))
+  @pins.retain((id, _) => not ids.has(id))
+}
+
 // A new installation or purchase can't take an old one's id, and with it that one's place and pins.
 pub spec fn Records.has_fresh_ids(self) -> Bool {
   (every id, _ in @installations { Int(id) <= @last_id })

@@ -77,17 +77,9 @@ pub fn Register.new(records: Records) -> Register fails Refusal {
 }
 
 pub fn Register.after(self, change: Change) -> Register fails Refusal {
-  claim if succeeds { change.spares_pins(@records, result.records) }
-  claim if succeeds { change.spares_installations(@records, result.records) }
+  claim if succeeds { change.does_just_as_asked(@records, result.records) }
   claim if succeeds { change.spares_purchases(@records, result.records) }
-  claim if succeeds and @records.has_fresh_computer_ids() {
-    change.spares_computers(@records, result.records)
-  }
-
   claim if succeeds { change.invents_no_purchase(@records, result.records) }
-  claim if succeeds and change is :replace_computer(replacement) {
-    replacement.keeps_every_rule(@records, result.records)
-  }
 
   var records = copy @records
   change.apply(edit records)

@@ -1,5 +1,5 @@
 import ./answers { covering, refusal_of }
-import ./changes { Departure, Fate }
+import ./departure { Departure, Fate }
 import ./flow { Flow }
 import ./inventory { Line }
 import ./office {

@@ -4,10 +4,12 @@ import ./refusals { Refusal, pins_are_linked }
 
 pub data Replacement { computer: ComputerId, successor: ComputerId } where computer != successor
 
-pub spec fn Replacement.keeps_every_rule(self, before: Records, after: Records) -> Bool {
+pub spec fn Replacement.does_just_as_asked(self, before: Records, after: Records) -> Bool {
   @hands_over(before, after)
     and @changes_nothing_else(before, after)
     and @loses_no_pin(before, after)
+    and @spares_installations(before, after)
+    and @spares_pins(before, after)
 }
 
 // The old computer is gone, and its successor has each edition that either had, once, and no other.
@@ -51,16 +53,30 @@ spec fn Replacement.loses_no_pin(self, before: Records, after: Records) -> Bool 
   }
 }
 
+// The absorbed installations are gone. Each other one keeps its id, and only changes its computer.
+spec fn Replacement.spares_installations(self, before: Records, after: Records) -> Bool {
+  every id, was in before.installations {
+    after.installations.get(id) == if @absorbs(before, id) { none } else { some(@moved(was)) }
+  }
+}
+
+// No pin is made or moved, and just the absorbed installations' pins end.
+spec fn Replacement.spares_pins(self, before: Records, after: Records) -> Bool {
+  every id: InstallationId {
+    after.pins.get(id) == if @absorbs(before, id) { none } else { before.pins.get(id) }
+  }
+}
+
 spec fn Replacement.involves(self, installation: Installation) -> Bool {
   installation.computer == @computer or installation.computer == @successor
 }
 
-pub spec fn Replacement.moved(self, was: Installation) -> Installation {
+spec fn Replacement.moved(self, was: Installation) -> Installation {
   if was.computer == @computer { Installation { ..was, computer: @successor } } else { was }
 }
 
 // Whether the same edition on the other of the two computers takes this installation's place.
-pub spec fn Replacement.absorbs(self, records: Records, id: InstallationId) -> Bool {
+spec fn Replacement.absorbs(self, records: Records, id: InstallationId) -> Bool {
   any other, _ in records.installations {
     if records.pins.has(id) {
       @are_twins(records, id, other) and records.pins.has(other)
@@ -107,20 +123,7 @@ pub fn Replacement.twins(self, records: Records) -> Map<InstallationId, Installa
 // the pins then need more seats than were bought.
 pub fn Replacement.apply(self, edit records: Records) fails Refusal {
   proved require records.repeats_no_installation() and pins_are_linked(records)
-  claim if succeeds { @keeps_every_rule(old records, records) }
-  claim if succeeds {
-    every id, was in (old records).installations {
-      records.installations.get(id)
-        == if @absorbs(old records, id) { none } else { some(@moved(was)) }
-    }
-  }
-
-  claim if succeeds {
-    every id: InstallationId {
-      records.pins.get(id)
-        == if @absorbs(old records, id) { none } else { (old records).pins.get(id) }
-    }
-  }
+  claim if succeeds { @does_just_as_asked(old records, records) }
 
   if @stranded_pin(records) is some(id) { fail Refusal.pin_would_break(records.describe(id)) }
 

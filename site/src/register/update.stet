@@ -12,6 +12,12 @@ pub data Update { lines: List<Line>, ticked: Set<ComputerId> = Set(), released: 
 
 pub type Pins = Map<InstallationId, PurchaseId>
 
+pub spec fn Update.does_just_as_asked(self, before: Records, after: Records) -> Bool {
+  @spares_installations(before, after)
+    and @spares_pins(before, after)
+    and if before.has_fresh_computer_ids() { @spares_computers(before, after) }
+}
+
 // Whether it's of a reported program, on a scanned computer, and no line lists it.
 spec fn is_out_of_date(lines: [Line], records: Records, installation: Installation) -> Bool {
   computer = records.computers.get(installation.computer) else return false
@@ -49,7 +55,7 @@ spec fn Update.retires(self, records: Records, id: ComputerId) -> Bool {
 
 // An installation goes with a missing computer that's ticked, and goes or changes edition if it's
 // out of date. Each other one stays as it was.
-pub spec fn Update.spares_installations(self, before: Records, after: Records) -> Bool {
+spec fn Update.spares_installations(self, before: Records, after: Records) -> Bool {
   every id, was in before.installations {
     if @retires(before, was.computer) {
       not after.installations.has(id)
@@ -62,7 +68,7 @@ pub spec fn Update.spares_installations(self, before: Records, after: Records) -
 }
 
 // A missing computer goes if it's ticked, and otherwise stays as it was. A scanned one stays.
-pub spec fn Update.spares_computers(self, before: Records, after: Records) -> Bool {
+spec fn Update.spares_computers(self, before: Records, after: Records) -> Bool {
   every id, was in before.computers {
     if is_scanned(@lines, was) {
       after.computers.get(id)?.name == was.name
@@ -75,7 +81,7 @@ pub spec fn Update.spares_computers(self, before: Records, after: Records) -> Bo
 }
 
 // No pin is made or moved, and just the released ones end.
-pub spec fn Update.spares_pins(self, before: Records, after: Records) -> Bool {
+spec fn Update.spares_pins(self, before: Records, after: Records) -> Bool {
   every id: InstallationId {
     after.pins.get(id)
       == if @released.get(id) == before.pins.get(id) { none } else { before.pins.get(id) }
