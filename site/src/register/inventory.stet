@@ -3,7 +3,7 @@ import csv
 import unicode { name_key }
 import extra/text_order
 import ./editions { add_edition, keeps_edition_order, keeps_years_rising, order_is_kept_twice }
-import ./inventory_users { agree_on_users, stated_users, with_sole_users, without_placeholders }
+import ./inventory_users { agree_on_users, with_sole_users, without_placeholders }
 import ./records {
   Computer, ComputerId, EditionId, Installation, InstallationId, Person, PersonId, Program,
   ProgramId, Records, Software,
@@ -86,7 +86,7 @@ pub fn add_inventory(edit records: Records, lines: [Line]) {
   proved require records.has_fresh_ids()
   claim records.adds_to(old records)
   claim keeps_computers(old records, records) and keeps_people(old records, records)
-  claim repeats_no_installation(old records, records)
+  claim adds_only_new_installations(old records, records)
   claim keeps_edition_order((old records).programs, records.programs)
   claim keeps_years_rising((old records).programs, records.programs)
 
@@ -100,7 +100,7 @@ pub fn add_inventory(edit records: Records, lines: [Line]) {
   for line in installed {
     invariant records.adds_to(old records) and keeps_computers(old records, records)
     invariant keeps_edition_order((old records).programs, records.programs)
-    invariant repeats_no_installation(old records, records)
+    invariant adds_only_new_installations(old records, records)
     invariant every _, was in (old records).installations { known.has(was) }
 
     spec before = records.programs
@@ -117,11 +117,12 @@ pub fn add_inventory(edit records: Records, lines: [Line]) {
   }
 }
 
-spec fn keeps_people(before: Records, after: Records) -> Bool {
+pub spec fn keeps_people(before: Records, after: Records) -> Bool {
   every id, _ in before.people { after.people.has(id) }
 }
 
-spec fn repeats_no_installation(before: Records, after: Records) -> Bool {
+// No installation that was added is a copy of one that was there.
+spec fn adds_only_new_installations(before: Records, after: Records) -> Bool {
   every id, added in after.installations {
     if Int(id) > before.last_id {
       every _, was in before.installations { added != was }
@@ -135,43 +136,15 @@ spec fn keeps_computers(before: Records, after: Records) -> Bool {
   }
 }
 
-// Gives each computer the user that its lines state, who is added if new.
-pub fn match_users(edit records: Records, lines: [Line]) {
-  claim keeps_people(old records, records)
-  claim alters_only_scanned_users(lines, old records, records)
-
-  stated = stated_users(records, lines)
-  var names = Names(records)
-  for id in records.computers.keys() {
-    invariant alters_only_scanned_users(lines, old records, records)
-
-    name = stated.get(name_key(records.computers[id].name)) else continue
-    user: PersonId? = if name.is_empty() { none } else { names.person(edit records, name) }
-    records.computers[id].user = user
-  }
-}
-
-spec fn alters_only_scanned_users(lines: [Line], before: Records, after: Records) -> Bool {
-  every id, was in before.computers {
-    after.computers.get(id) is some(now)
-      and now.name == was.name
-      and (now == was or is_scanned(lines, was))
-  }
-}
-
-pub spec fn is_scanned(lines: [Line], computer: Computer) -> Bool {
-  any line in lines { name_key(line.computer) == name_key(computer.name) }
-}
-
 // Each method finds a record by its name, or else adds it.
-type Names {
+pub type Names {
   people: Map<Text, PersonId>,
   computers: Map<Text, ComputerId>,
   programs: Map<Text, ProgramId>,
   editions: Map<ProgramId, Map<Text, EditionId>> = Map(),
 }
 
-fn Names.new(records: Records) -> Names {
+pub fn Names.new(records: Records) -> Names {
   Names {
     people: Map.of_pairs(records.people.map((id, it) => (name_key(it.name), id))),
     computers: Map.of_pairs(records.computers.map((id, it) => (name_key(it.name), id))),
@@ -179,7 +152,7 @@ fn Names.new(records: Records) -> Names {
   }
 }
 
-fn Names.person(edit self, edit records: Records, name: Str) -> PersonId {
+pub fn Names.person(edit self, edit records: Records, name: Str) -> PersonId {
   @people.get_or_insert_by(name_key(name), () => {
     id = PersonId(records.new_id())
     records.people[id] = Person { name }

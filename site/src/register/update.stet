@@ -1,9 +1,10 @@
 // Brings the records into line with a new inventory.
 import unicode { name_key }
 import ./editions { keeps_edition_order, keeps_years_rising }
-import ./inventory { Line, add_inventory, is_scanned, match_users }
+import ./inventory { Line, Names, add_inventory, keeps_people }
+import ./inventory_users { stated_users }
 import ./records {
-  Computer, ComputerId, Installation, InstallationId, ProgramId, PurchaseId, Records,
+  Computer, ComputerId, Installation, InstallationId, PersonId, ProgramId, PurchaseId, Records,
 }
 
 // `ticked` has the missing computers that the manager chose to remove, and `released` the pins that
@@ -16,6 +17,10 @@ pub spec fn Update.does_just_as_asked(self, before: Records, after: Records) -> 
   @spares_installations(before, after)
     and @spares_pins(before, after)
     and if before.has_fresh_computer_ids() { @spares_computers(before, after) }
+}
+
+spec fn is_scanned(lines: [Line], computer: Computer) -> Bool {
+  any line in lines { name_key(line.computer) == name_key(computer.name) }
 }
 
 // Whether it's of a reported program, on a scanned computer, and no line lists it.
@@ -252,4 +257,28 @@ fn only_one_at_each_place(installations: Installations) -> Map<Place, Installati
   }
 
   found
+}
+
+// Gives each computer the user that its lines state, who is added if new.
+fn match_users(edit records: Records, lines: [Line]) {
+  claim keeps_people(old records, records)
+  claim alters_only_scanned_users(lines, old records, records)
+
+  stated = stated_users(records, lines)
+  var names = Names(records)
+  for id in records.computers.keys() {
+    invariant alters_only_scanned_users(lines, old records, records)
+
+    name = stated.get(name_key(records.computers[id].name)) else continue
+    user: PersonId? = if name.is_empty() { none } else { names.person(edit records, name) }
+    records.computers[id].user = user
+  }
+}
+
+spec fn alters_only_scanned_users(lines: [Line], before: Records, after: Records) -> Bool {
+  every id, was in before.computers {
+    after.computers.get(id) is some(now)
+      and now.name == was.name
+      and (now == was or is_scanned(lines, was))
+  }
 }
