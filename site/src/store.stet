@@ -47,7 +47,7 @@ pub fn try_change(change: Change, done: Str) fails Refusal {
     replace(edit it, after)
   })
 
-  impact = Impact(change, before.coverage(), @coverage)
+  impact = Impact(before.coverage(), @coverage, twins: change.twins(before.records))
   if before != @current { @history.record(before) }
   is_worse = impact.short_after > impact.short_before
   announce(

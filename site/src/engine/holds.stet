@@ -4,20 +4,20 @@ import ./terms { Assignment, Need, Problem }
 
 // What an edit did to a need, from least to most. One that's `merged` has taken over another's
 // license.
-pub type Contact = untouched | merged | touched
+pub type Touch = untouched | merged | touched
 
 // The problem's own pins, and one more for each need that's held.
 pub type Hold { pins: Assignment }
 
 // The first hold is the tightest, and has every need that can stay. Each one after lets go of those
 // that the edit had most to do with. There are none if no need can be held.
-pub fn holds_for(problem: Problem, previous: [Size?], contacts: [Contact]) -> List<Hold> {
+pub fn holds_for(problem: Problem, previous: [Size?], touches: [Touch]) -> List<Hold> {
   var pins: Assignment = problem.needs.map(need => need.pin), holds = List<Hold>()
-  for contact in Contact.all {
+  for touch in Touch.all {
     var tighter = copy pins
     for at, need in problem.needs {
       (none, some(license)) = (pins[at], previous[at]) else continue
-      if contacts[at] == contact and problem.licenses[license].can_cover(need) {
+      if touches[at] == touch and problem.licenses[license].can_cover(need) {
         tighter[at] = license
       }
     }

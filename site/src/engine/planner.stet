@@ -16,7 +16,7 @@
 //    `plan_with_holds` plans again, with 1 to 3, as if the others were pinned. Holds alone wouldn't
 //    do, since covering one more lets go of many at once.
 import ./bundles { Bundle, Choice }
-import ./holds { Contact, Hold, holds_for }
+import ./holds { Hold, Touch, holds_for }
 import ./moves { return_to_own_seats, take_back_needless }
 import ./pins { Unpinned }
 import ./seating { arrange }
@@ -31,7 +31,7 @@ pub fn replan(
   problem: Problem,
   program: Int,
   edit assignment: Assignment,
-  contacts: [Contact],
+  touches: [Touch],
   effort: Int = bundles.usual_effort,
 ) -> Outcome {
   var own = List<Size>()
@@ -44,7 +44,7 @@ pub fn replan(
   search = Search(part, program, effort)
   var plan = search.plan_from(previous)
 
-  holds = holds_for(part, previous, own.map(at => contacts[at]))
+  holds = holds_for(part, previous, own.map(at => touches[at]))
   if holds is [tightest, ..] and not tightest.is_kept_by(plan) {
     held_plan = plan_with_holds(part, program, previous, holds, effort)
     plan = search.improve(held_plan, plan)

@@ -17,7 +17,7 @@ fn planned(
   problem = Problem { licenses, needs }
   if problem.bad_pin() is not none { panic("the test's pins have to fit") }
   var assignment: Assignment = previous + List<Size?>.filled(needs.size - previous.size, none)
-  outcome = replan(problem, 1, edit assignment, needs.map(_ => Contact.untouched), effort)
+  outcome = replan(problem, 1, edit assignment, needs.map(_ => Touch.untouched), effort)
   plan = settle(problem, assignment).assignment
   short = uncovered(plan)
   if outcome is :tried_all(least) { return (plan, short - least) }

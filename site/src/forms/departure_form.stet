@@ -36,7 +36,7 @@ pub view DepartureForm(person: PersonId, name: Str, on.close) {
       />
     }
     if @after is some(after) {
-      <Preview person={person} change={@change} after={after}/>
+      <Preview person={person} after={after}/>
     }
     if not @pins.is_empty() {
       <label>
@@ -84,9 +84,9 @@ view FateField(id: ComputerId, name: Str, person: PersonId, fate: Fate, on.choos
   </label>
 }
 
-view Preview(person: PersonId, change: Change, after: Coverage) {
+view Preview(person: PersonId, after: Coverage) {
   live released = freed_by(person, store.coverage, after)
-  live effect = Impact(change, store.coverage, after)
+  live effect = Impact(store.coverage, after)
 
   <section class="freed">
     <h3>"What this frees"</h3>

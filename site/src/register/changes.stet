@@ -6,7 +6,7 @@ import ./records {
   ProgramId, Purchase, PurchaseId, Records, SavedView, Software,
 }
 import ./refusals { Refusal, pins_are_linked }
-import ./replacement { Replacement }
+import ./replacement { Replacement, Twins }
 import ./update { Update }
 
 // A record that's saved with no id is added.
@@ -153,6 +153,11 @@ pub fn Change.apply(self, edit records: Records) fails Refusal {
     :save_view(saved) => records.views.push(saved)
     :remove_view(name) => records.views.retain(saved => saved.name != name)
   }
+}
+
+// The pairs of installations that a change makes into one.
+pub fn Change.twins(self, records: Records) -> Twins {
+  if self is :replace_computer(replacement) { replacement.twins(records) } else { Twins() }
 }
 
 // A form can outlive its record, if that's removed in another tab.

@@ -1,8 +1,8 @@
 // What a change does to coverage.
-import ./changes { Change }
-import ./contacts { inherited }
 import ./coverage { Coverage }
+import ./previous { Previous }
 import ./records { InstallationId, PurchaseId }
+import ./replacement { Twins }
 
 // An installation whose purchase isn't what it was.
 pub data Shift { key installation: InstallationId, from: PurchaseId?, to: PurchaseId? }
@@ -10,14 +10,14 @@ pub data Shift { key installation: InstallationId, from: PurchaseId?, to: Purcha
 // `shifts` is only about installations that are there both before and after.
 pub data Impact { shifts: List<Shift>, short_before: Int, short_after: Int }
 
-pub fn Impact.new(change: Change, before: Coverage, after: Coverage) -> Impact {
-  heirs = inherited(change, before.records, id => before.purchase_for(id))
+pub fn Impact.new(before: Coverage, after: Coverage, twins: Twins = Map()) -> Impact {
+  previous = Previous(before.assignments(), twins)
   var shifts = List<Shift>()
   for installation, _ in after.records.installations {
-    if not before.records.installations.has(installation) { continue }
-    from = before.purchase_for(installation) else heirs.get(installation)
-    to = after.purchase_for(installation)
-    if from != to { shifts.push(Shift { installation, from, to }) }
+    (from, to) = (previous.purchases.get(installation), after.purchase_for(installation))
+    if from != to and before.records.installations.has(installation) {
+      shifts.push(Shift { installation, from, to })
+    }
   }
 
   Impact { shifts, short_before: before.shortfall(), short_after: after.shortfall() }

@@ -1,11 +1,11 @@
 // The register is what's saved: the records, and the assignments that were last worked out.
 import json { Json }
-import ../engine/holds { Contact }
+import ../engine/holds { Touch }
 import ../engine/planner
 import ../engine/terms { License, Need }
 import ./changes { Change }
-import ./contacts { Contacts, contacts_of, inherited }
 import ./coverage { Assignments, Coverage, Searched }
+import ./previous { Previous, Touches }
 import ./problem { license_of, need_of, position_of, problem_of }
 import ./records { InstallationId, ProgramId, PurchaseId, Records }
 import ./refusals { Refusal, pins_can_be_kept, refusal }
@@ -84,13 +84,10 @@ pub fn Register.after(self, change: Change) -> Register fails Refusal {
   var records = copy @records
   change.apply(edit records)
   if refusal(records) is some(found) { fail found }
-  var register = Register { ..self, records }
-  heirs = inherited(change, @records, id => @assignments.get(id))
-  for id, purchase in heirs { register.assignments[id] = purchase }
-  register.replan(
-    changed_programs(@records, register.records),
-    contacts: contacts_of(@records, register.records, @assignments, heirs),
-  )
+  previous = Previous(@assignments, change.twins(@records))
+  touches = previous.touches(@records, records)
+  var register = Register { ..self, records, assignments: take previous.purchases }
+  register.replan(changed_programs(@records, register.records), touches: touches)
   register
 }
 
@@ -100,13 +97,13 @@ pub fn Register.coverage(self) -> Coverage {
   Coverage(@records, @assignments, @searched)
 }
 
-fn Register.replan(edit self, programs: [ProgramId], contacts: Contacts = Map()) {
+fn Register.replan(edit self, programs: [ProgramId], touches: Touches = Map()) {
   claim identical(@records, old @records)
 
   problem = problem_of(@records)
   ids = @records.installations.keys()
   var assignment = ids.map(id => position_of(@records, @assignments.get(id)))
-  in_order = ids.map(id => contacts.get(id) else Contact.untouched)
+  in_order = ids.map(id => touches.get(id) else Touch.untouched)
   for program in programs {
     @searched.swap_remove(program)
     @doubts.swap_remove(program)

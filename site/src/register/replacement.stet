@@ -99,7 +99,9 @@ spec fn Replacement.are_twins(
 
 // Pairs each of the old computer's installations that the successor already has with the
 // successor's own.
-pub fn Replacement.twins(self, records: Records) -> Map<InstallationId, InstallationId> {
+pub type Twins = Map<InstallationId, InstallationId>
+
+pub fn Replacement.twins(self, records: Records) -> Twins {
   claim every id, twin in result { @are_twins(records, id, twin) }
   claim every id, it in records.installations {
     result.has(id) == (it.computer == @computer and records.is_installed(@successor, it.software))
@@ -110,7 +112,7 @@ pub fn Replacement.twins(self, records: Records) -> Map<InstallationId, Installa
     id => (records.installations[id].software, id),
   )
 
-  var twins = Map<InstallationId, InstallationId>()
+  var twins = Twins()
   for id, installation in records.installations {
     if installation.computer != @computer { continue }
     if own.get(installation.software) is some(twin) { twins[id] = twin }
