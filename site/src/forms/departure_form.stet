@@ -3,8 +3,9 @@ import ../register/changes { Change }
 import ../register/coverage { Coverage }
 import ../register/departure { Departure, Fate }
 import ../register/freed { Freed, freed_by }
-import ../register/impact { Impact, Shift, installations }
+import ../register/impact { Impact, Shift }
 import ../register/records { ComputerId, InstallationId, PersonId }
+import ../register/words
 import ../store
 import ./form_dialog { FormDialog, ShortfallChange }
 
@@ -74,7 +75,7 @@ view FateField(id: ComputerId, name: Str, person: PersonId, fate: Fate, on.choos
       for choice in @choices key choice {
         <option value={code(choice)}>
           match choice {
-            :wiped => "Wipe it ({installations(@installed)})"
+            :wiped => "Wipe it ({words.installations(@installed)})"
             :shared => "Keep as it is, shared"
             :handed_to(heir) => "Hand to {store.records.person_name(heir)}"
           }

@@ -1,10 +1,10 @@
 import uploads
 import ../register/changes { Change }
 import ../register/coverage { Coverage }
-import ../register/impact { installations }
 import ../register/inventory { Line, read_inventory }
 import ../register/inventory_users { placeholders_in, with_other_users, with_several_users }
 import ../register/records { Records }
+import ../register/words
 import ../store
 import ./form_dialog { FormDialog, ShortfallChange }
 import ./update_preview { UpdatePreview, update_draft }
@@ -93,9 +93,9 @@ pub view ImportForm(on.close) {
 
 view Preview(lines: [Line], after: Coverage) {
   (now, then) = (store.records, after.records)
-  people = (then.people.size - now.people.size).with_noun("person", "people")
-  computers = (then.computers.size - now.computers.size).with_noun("computer", "computers")
-  added = installations(then.installations.size - now.installations.size)
+  people = words.people(then.people.size - now.people.size)
+  computers = words.computers(then.computers.size - now.computers.size)
+  added = words.installations(then.installations.size - now.installations.size)
   disputed = with_other_users(now, lines)
 
   <ul class="additions">

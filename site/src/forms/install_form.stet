@@ -1,8 +1,8 @@
 import text_search
 import widgets/combobox { MultiSelect, Option }
 import ../register/changes { Change }
-import ../register/impact { installations }
 import ../register/records { ComputerId, Software }
+import ../register/words
 import ../store
 import ./form_dialog { Forecast, FormDialog }
 import ./software_field { SoftwareField }
@@ -25,7 +25,7 @@ pub view InstallForm(on.close, on_computers: List<ComputerId> = []) {
   <FormDialog
     title="New installations"
     change={@change}
-    done="{installations(@computers.size)} added."
+    done="{words.installations(@computers.size)} added."
     on.close={on.close()}
   >
     <SoftwareField software={edit @software}/>
@@ -48,9 +48,7 @@ pub view InstallForm(on.close, on_computers: List<ComputerId> = []) {
 }
 
 fn option_for(id: ComputerId) -> Option {
-  computer = store.records.computers[id]
-  user = if computer.user is none { "Shared" } else { store.records.person_name(computer.user) }
-  Option { value: "{Int(id)}", label: "{computer.name} · {user}" }
+  Option { value: "{Int(id)}", label: words.computer_and_user(store.records, id) }
 }
 
 // The computers that match the search, and don't have this edition already.

@@ -1,10 +1,9 @@
 // Replaces a computer, after showing what that would do.
 import locale
 import ../register/changes { Change }
-import ../register/differences { user_name }
-import ../register/impact { installations }
 import ../register/records { Computer, ComputerId }
 import ../register/replacement { Replacement }
+import ../register/words
 import ../store
 import ./form_dialog { FormDialog, ShortfallChange }
 
@@ -45,10 +44,7 @@ pub view ReplacementForm(id: ComputerId, computer: Computer, on.replace: Compute
         >
           <option value="">"Choose a computer"</option>
           for other in @others {
-            listed = store.records.computers[other]
-            <option value={code(other)}>
-              "{listed.name} · {user_name(store.records, listed)}"
-            </option>
+            <option value={code(other)}>{words.computer_and_user(store.records, other)}</option>
           }
         </select>
       </label>
@@ -82,7 +78,9 @@ view Counts(replacement: Replacement) {
   live already = replacement.twins(store.records).size
 
   <ul class="counts">
-    <li>"{installations(@all - @already)} would move."</li>
-    <li>"{installations(@already)} {if @already == 1 { "is" } else { "are" }} already there."</li>
+    <li>"{words.installations(@all - @already)} would move."</li>
+    <li>
+      "{words.installations(@already)} {if @already == 1 { "is" } else { "are" }} already there."
+    </li>
   </ul>
 }

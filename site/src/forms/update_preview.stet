@@ -3,12 +3,12 @@ import fields
 import extra/data_table { Column, column }
 import ../register/changes { Change }
 import ../register/coverage { Coverage }
-import ../register/differences { Difference, Differences, left_without_computers, user_name }
-import ../register/impact { installations }
+import ../register/differences { Difference, Differences, left_without_computers }
 import ../register/inventory { Line }
 import ../register/records { ComputerId, InstallationId, Records }
 import ../register/update { Pins, Update, missing_computers, unreported_programs }
 import ../register/update_pins { EndedPin, EndedPins, pins_ended_by }
+import ../register/words
 import ../store
 import ./form_dialog { ShortfallChange }
 
@@ -18,7 +18,11 @@ pub MissingRow is fields.Fields
 
 fn missing_row(id: ComputerId) -> MissingRow {
   computer = store.records.computers[id]
-  MissingRow { id: Int(id), name: computer.name, user: user_name(store.records, computer) }
+  MissingRow {
+    id: Int(id),
+    name: computer.name,
+    user: words.user_name(store.records, computer.user),
+  }
 }
 
 // `lines` is none while there's no inventory to update from.
@@ -72,7 +76,7 @@ pub view UpdatePreview(draft: update_draft, after: Coverage, children: view()) {
     if draft.changes_nothing {
       <li>"Nothing would change."</li>
     } else {
-      <li>"Adds {people(@new_people)} and {computers(@new_computers)}."</li>
+      <li>"Adds {words.people(@new_people)} and {words.computers(@new_computers)}."</li>
     }
     children()
     if not draft.unreported.is_empty() {
@@ -80,7 +84,7 @@ pub view UpdatePreview(draft: update_draft, after: Coverage, children: view()) {
     }
     if not @left_without.is_empty() {
       <li>
-        "{people(@left_without.size)} would be left with no computer, and stay in People: {@left_without.join(", ")}."
+        "{words.people(@left_without.size)} would be left with no computer, and stay in People: {@left_without.join(", ")}."
       </li>
     }
   </ul>
@@ -97,18 +101,14 @@ pub view UpdatePreview(draft: update_draft, after: Coverage, children: view()) {
   <ShortfallChange before={store.coverage.shortfall()} after={after.shortfall()}/>
 }
 
-fn people(count: Int) -> Text { count.with_noun("person", "people") }
-
-fn computers(count: Int) -> Text { count.with_noun("computer", "computers") }
-
 type Kind = added | removed | editions | users
 
 fn Kind.title(self, count: Int) -> Text {
   match self {
-    :added => "{installations(count)} added"
-    :removed => "{installations(count)} removed"
-    :editions => "{installations(count)} changing edition"
-    :users => "{computers(count)} changing user"
+    :added => "{words.installations(count)} added"
+    :removed => "{words.installations(count)} removed"
+    :editions => "{words.installations(count)} changing edition"
+    :users => "{words.computers(count)} changing user"
   }
 }
 
@@ -148,7 +148,7 @@ view MissingComputers(table: data_table.table<MissingRow>) {
   live ticked = table.selected_rows().size
 
   <section class="missing">
-    <h3>"{computers(table.records.size)} missing from the inventory"</h3>
+    <h3>"{words.computers(table.records.size)} missing from the inventory"</h3>
     <p class="muted">
       "Each is kept, since it may only have been switched off. Tick one to remove it, with its installations."
     </p>
@@ -156,7 +156,7 @@ view MissingComputers(table: data_table.table<MissingRow>) {
     <div class="row">
       <button type="button" class="small" on.click={table.select_all()}>"Tick all"</button>
       <button type="button" class="small" on.click={table.clear_selection()}>"Tick none"</button>
-      <span class="end" role="status">"{computers(@ticked)} to remove"</span>
+      <span class="end" role="status">"{words.computers(@ticked)} to remove"</span>
     </div>
   </section>
 }
@@ -193,7 +193,7 @@ view EndingPins(draft: update_draft, after: Records) {
   )
 
   <section class="ending">
-    <h3>"{@rows.size.with_noun("pin", "pins")} would end"</h3>
+    <h3>"{words.pins(@rows.size)} would end"</h3>
     <data_table.Table table={@table} label="Pins that would end" cards={false} class="rows"/>
     <label>
       <input type="checkbox" checked={draft.has_agreed} on.change={draft.agree(checked)}/>

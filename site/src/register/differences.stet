@@ -1,6 +1,7 @@
 // What an update changes, found by comparing the records before and after it.
 import fields
-import ./records { Computer, InstallationId, Records }
+import ./records { InstallationId, Records }
+import ./words
 
 // One old value and its new one. A side that has no installation is blank.
 pub data Difference { id: Int, computer: Text, was: Text, now: Text }
@@ -32,8 +33,8 @@ pub fn Differences.new(before: Records, after: Records) -> Differences {
       found.users.push(Difference {
         id: Int(id),
         computer: was.name,
-        was: user_name(before, was),
-        now: user_name(after, now),
+        was: words.user_name(before, was.user),
+        now: words.user_name(after, now.user),
       })
     }
   }
@@ -53,10 +54,6 @@ fn of_installation(before: Records, after: Records, id: InstallationId) -> Diffe
 
 fn title(records: Records, id: InstallationId) -> Text {
   records.title((records.installations.get(id) else return "").software)
-}
-
-pub fn user_name(records: Records, computer: Computer) -> Text {
-  if computer.user is none { "Shared" } else { records.person_name(computer.user) }
 }
 
 // The people who had a computer, and now have none.

@@ -3,6 +3,7 @@ import ../engine/terms { Mismatch }
 import ./coverage { Coverage, may_cover }
 import ./problem { license_of, need_of }
 import ./records { InstallationId, PurchaseId }
+import ./words
 
 // How a purchase stands toward an installation.
 pub type Fit = covering | spare(Int) | full | unsuited(Mismatch)
@@ -53,7 +54,7 @@ fn fit_of(coverage: Coverage, purchase: PurchaseId, id: InstallationId) -> Fit {
 pub fn Fit.summary(self) -> Text {
   match self {
     :covering => "Covers it now"
-    :spare(seats) => "{seats.with_noun("seat", "seats")} spare"
+    :spare(seats) => "{words.seats(seats)} spare"
     :full => "Every seat is in use"
     :unsuited(:other_program) => "For another program"
     :unsuited(:too_new) => "For an older edition"

@@ -3,6 +3,7 @@ import ./coverage { Coverage }
 import ./previous { Previous }
 import ./records { InstallationId, PurchaseId }
 import ./replacement { Twins }
+import ./words
 
 // An installation whose purchase isn't what it was.
 pub data Shift { key installation: InstallationId, from: PurchaseId?, to: PurchaseId? }
@@ -29,15 +30,13 @@ pub fn Impact.news(self) -> List<Text> {
   moved = @shifts.count(shift => shift.from is not none and shift.to is not none)
   lost = @shifts.count(shift => shift.to is none)
   if moved > 0 {
-    news.push("{installations(moved)} moved to another purchase.")
+    news.push("{words.installations(moved)} moved to another purchase.")
   }
 
-  if lost > 0 { news.push("{installations(lost)} lost coverage.") }
+  if lost > 0 { news.push("{words.installations(lost)} lost coverage.") }
   if @short_after != @short_before {
     news.push("The shortfall went from {@short_before} to {@short_after}.")
   }
 
   news
 }
-
-pub fn installations(count: Int) -> Text { count.with_noun("installation", "installations") }

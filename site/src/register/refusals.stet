@@ -2,6 +2,7 @@
 import unicode
 import ./problem { problem_of }
 import ./records { Installation, Records, built_in_views }
+import ./words
 
 pub type Refusal =
   | gone
@@ -27,7 +28,7 @@ pub fn Refusal.message(self) -> Text {
     :pin_would_break(installation) =>
       "{installation} is pinned to a purchase that could no longer cover it. Unpin it first."
     :pins_disagree(installation, twin) => "{installation} and {twin} would become one installation, but are pinned to different purchases. Unpin one first."
-    :overbooked(purchase, pinned, seats) => "{purchase} would have {seats.with_noun("seat", "seats")}, but its pins would need {pinned}. Unpin something first."
+    :overbooked(purchase, pinned, seats) => "{purchase} would have {words.seats(seats)}, but its pins would need {pinned}. Unpin something first."
   }
 }
 

@@ -5,12 +5,12 @@ import extra/data_table { column }
 import ../forms/computer_form { ComputerForm }
 import ../forms/install_form { InstallForm }
 import ../forms/replacement_form { ReplacementForm }
-import ../register/impact { installations }
 import ../register/records { ComputerId }
+import ../register/words
 import ../store
 import ./installed_list { InstalledList }
 import ./layout { Layout }
-import ./links { PersonLink }
+import ./links { UserLink }
 import ./list_screen { AddButton, DetailPane, ListScreen, RowLink }
 import ./parts { UncoveredCount }
 
@@ -65,7 +65,7 @@ view Computers(open: Int? = none) at "/computers" in Layout {
       view cell(row, field) {
         match field {
           "name" => <RowLink screen="computers" id={row.id} open={open}>{row.name}</RowLink>
-          "user" if row.user.is_empty() => <span class="muted">"Shared"</span>
+          "user" if row.user.is_empty() => <span class="muted">{words.shared}</span>
           "uncovered" => <UncoveredCount count={row.uncovered}/>
           else => "{@table.cell_text(row, field)}"
         }
@@ -83,7 +83,7 @@ view ComputerPane(id: ComputerId) {
 
   fn remove() {
     count = store.records.installed(it => it.computer == id).size
-    store.make(:remove_computer(id), "Computer removed, with {installations(count)}.")
+    store.make(:remove_computer(id), "Computer removed, with {words.installations(count)}.")
   }
 
   computer = store.records.computers.get(id) else return
@@ -96,9 +96,7 @@ view ComputerPane(id: ComputerId) {
     }
     <dl class="facts">
       <dt>"User"</dt>
-      <dd>
-        if computer.user is some(user) { <PersonLink id={user}/> } else { "Shared" }
-      </dd>
+      <dd><UserLink user={computer.user}/></dd>
     </dl>
     <section>
       <h3>"Installed"</h3>

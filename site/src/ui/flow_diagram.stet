@@ -1,9 +1,9 @@
 // Draws a program's purchases on the left and its editions on the right, joined by what covers
 // what.
 import ./links { PurchaseLink }
-import ../register/impact { installations }
 import ../register/flow { Flow, Node, Ribbon }
 import ../register/records { PurchaseId, Software }
+import ../register/words
 import ../store
 
 pub view FlowDiagram(flow: Flow) {
@@ -69,7 +69,7 @@ view SourceLabel(source: Node<PurchaseId?>) {
       </small>
     } else {
       <strong>"No license"</strong>
-      <small>{installations(source.installations.size)}</small>
+      <small>{words.installations(source.installations.size)}</small>
     }
   </div>
 }

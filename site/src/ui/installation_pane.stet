@@ -2,7 +2,7 @@ import icons { Icon }
 import ../register/explanations { Offer, offers_for, why_uncovered }
 import ../register/records { EditionId, InstallationId }
 import ../store
-import ./links { ComputerLink, PersonLink, PurchaseLink }
+import ./links { ComputerLink, PurchaseLink, UserLink }
 import ./list_screen { DetailPane }
 
 pub view InstallationPane(id: InstallationId) {
@@ -19,13 +19,7 @@ pub view InstallationPane(id: InstallationId) {
       <dt>"Computer"</dt>
       <dd><ComputerLink id={installation.computer}/></dd>
       <dt>"User"</dt>
-      <dd>
-        if store.records.user_of(installation) is some(user) {
-          <PersonLink id={user}/>
-        } else {
-          "Shared"
-        }
-      </dd>
+      <dd><UserLink user={store.records.user_of(installation)}/></dd>
       <dt>"Edition"</dt>
       <dd>
         <select

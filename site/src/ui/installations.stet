@@ -7,6 +7,7 @@ import ../forms/import_form { ImportForm }
 import ./saved_views { SavedViews }
 import ../forms/install_form { InstallForm }
 import ../register/records { InstallationId, uncovered_view }
+import ../register/words
 import ../store
 import ./installation_pane { InstallationPane }
 import ./layout { Layout }
@@ -138,7 +139,7 @@ view InstallationTable(table: data_table.table<InstallationRow>, open: Int?) {
         >
           {row.software}
         </RowLink>
-        "user" if row.user.is_empty() => <span class="muted">"Shared"</span>
+        "user" if row.user.is_empty() => <span class="muted">{words.shared}</span>
         "purchase" => <CoveredBy id={InstallationId(row.id)}/>
         else => "{table.cell_text(row, field)}"
       }

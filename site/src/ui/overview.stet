@@ -3,8 +3,8 @@ import ./register_menu { RegisterNotice }
 import ./first_steps { FirstSteps }
 import ../forms/program_form { ProgramForm }
 import ../register/records { ProgramId }
-import ../register/impact { installations }
 import ../register/standing { Standing, standings }
+import ../register/words
 import ../store
 import ./layout { Layout }
 import ./parts { Meter }
@@ -51,7 +51,7 @@ view Headline(programs: [Standing]) {
         } else if @short == 0 {
           "Every installation is covered"
         } else {
-          <em>{installations(@short)}</em>
+          <em>{words.installations(@short)}</em>
           if @short == 1 { " has no license" } else { " have no license" }
         }
       </h1>

@@ -5,8 +5,8 @@ import widgets/menus { Menu, MenuItem }
 import ../forms/program_form { ProgramForm }
 import ../forms/purchase_form { PurchaseForm }
 import ../register/flow { Flow }
-import ../register/impact { installations }
 import ../register/records { ProgramId, Purchase, Seats, Software }
+import ../register/words
 import ../store
 import ./flow_diagram { FlowDiagram }
 import ./links { InstallationLink }
@@ -46,8 +46,8 @@ action remove_program(id: ProgramId) {
 
   asked_about = copy store.records
   question = "Remove {store.records.programs[id].name}?"
-  purchases = store.records.purchases_of(id).size.with_noun("purchase", "purchases")
-  installed = installations(store.records.installed(it => it.software.program == id).size)
+  purchases = words.purchases(store.records.purchases_of(id).size)
+  installed = words.installations(store.records.installed(it => it.software.program == id).size)
   detail = "Its {purchases} and {installed} go with it."
   if not await dialog.confirm(question, detail, accept: "Remove", is_destructive: true) { return }
   if store.records == asked_about {

@@ -5,6 +5,7 @@ import extra/data_table { column }
 import ../engine/terms { Basis }
 import ../forms/purchase_form { PurchaseForm }
 import ../register/records { PurchaseId }
+import ../register/words
 import ../store
 import ./layout { Layout }
 import ./links { InstallationLink }
@@ -111,9 +112,7 @@ view Covered(id: PurchaseId) {
             <InstallationLink id={installation}>
               {store.records.describe(installation)}
             </InstallationLink>
-            <small>
-              if user is none { "Shared" } else { {store.records.person_name(user)} }
-            </small>
+            <small>{words.user_name(store.records, user)}</small>
           </div>
           if store.records.pins.has(installation) { <span class="badge">"Pinned"</span> }
         </li>
