@@ -1,3 +1,2 @@
 textarea { width: 100%; height: 9rem; field-sizing: fixed; font-family: ui-monospace, monospace; }
-.additions { max-height: 10rem; margin: 0; overflow-y: auto; }
 .modes { display: flex; flex-flow: row wrap; gap: 0.5rem 1.5rem; }

@@ -1,12 +1,9 @@
+// Reads an inventory, and either adds what it lists or updates the register to match it. Each mode
+// has a draft, which works out its change, and a preview of that.
 import uploads
-import ../register/changes { Change }
-import ../register/coverage { Coverage }
 import ../register/inventory { Line, read_inventory }
-import ../register/inventory_users { placeholders_in, with_other_users, with_several_users }
-import ../register/records { Records }
-import ../register/words
-import ../store
-import ./form_dialog { FormDialog, ShortfallChange }
+import ./addition_preview { AdditionPreview, addition_draft }
+import ./form_dialog { FormDialog }
 import ./update_preview { UpdatePreview, update_draft }
 
 table Mode | label: Str        | submit: Str       | done: Str {
@@ -27,9 +24,14 @@ pub view ImportForm(on.close) {
   var is_not_text = false
   live reading = reading_of(@text)
   live lines: List<Line>? = if @reading is :lines(read) { read } else { none }
-  live addition: Change? = if @mode == :add { :add_inventory(try @lines) } else { none }
-  live after = store.preview(try @addition)
-  live draft = update_draft(if @mode == :update { @lines } else { none })
+
+  // Only the chosen mode's draft is given the lines, so the other does no work.
+  live addition = addition_draft(if @mode == :add { @lines } else { none })
+  live update = update_draft(if @mode == :update { @lines } else { none })
+  live change = match @mode {
+    :add => @addition.change
+    :update => @update.change
+  }
 
   action open(files: List<File>) {
     restart if running
@@ -41,7 +43,7 @@ pub view ImportForm(on.close) {
 
   <FormDialog
     title="Import an inventory"
-    change={if @mode == :add { @addition } else { @draft.change }}
+    change={@change}
     done={@mode.done}
     submit={@mode.submit}
     on.close={on.close()}
@@ -80,49 +82,14 @@ pub view ImportForm(on.close) {
         <p class="alert danger">"Save that file as CSV in UTF-8 first."</p>
       }
       :unreadable(reason) => <p class="alert danger">{reason}</p>
-      :lines(read) => if @after is some(after) {
-        <Preview lines={read} after={after}/>
-      } else if @draft.after is some(after) {
-        <UpdatePreview draft={@draft} after={after}>
-          <ReadingNotes lines={read} then={after.records}/>
-        </UpdatePreview>
+      :lines(read) => match @mode {
+        :add => if @addition.after is some(after) {
+          <AdditionPreview lines={read} after={after}/>
+        }
+        :update => if @update.after is some(after) {
+          <UpdatePreview lines={read} after={after} draft={@update}/>
+        }
       }
     }
   </FormDialog>
-}
-
-view Preview(lines: [Line], after: Coverage) {
-  (now, then) = (store.records, after.records)
-  people = words.people(then.people.size - now.people.size)
-  computers = words.computers(then.computers.size - now.computers.size)
-  added = words.installations(then.installations.size - now.installations.size)
-  disputed = with_other_users(now, lines)
-
-  <ul class="additions">
-    <li>"Adds {people}, {computers} and {added}. Nothing is removed."</li>
-    <ReadingNotes lines={lines} then={then}/>
-    if not disputed.is_empty() { <li>"The user of {disputed.join(", ")} isn't changed."</li> }
-  </ul>
-  <ShortfallChange before={store.coverage.shortfall()} after={after.shortfall()}/>
-}
-
-// How the lines were understood, which both kinds of preview say.
-view ReadingNotes(lines: [Line], then: Records) {
-  now = store.records
-  placeholders = placeholders_in(now, lines).map(name => "“{name}”")
-  shared = with_several_users(now, lines)
-
-  if not placeholders.is_empty() {
-    verb = if placeholders.size == 1 { "was" } else { "were" }
-    <li>"{placeholders.join(", ")} {verb} read as no user."</li>
-  }
-  if not shared.is_empty() {
-    pronoun = if shared.size == 1 { "it" } else { "each" }
-    <li>"{shared.join(", ")} will be shared, because several people use {pronoun}."</li>
-  }
-  for id, program in then.programs if now.programs.get(id) != program {
-    <li>
-      "{program.name} will have these editions, oldest first: {program.editions.map(it => it.name).join(", ")}."
-    </li>
-  }
 }

@@ -11,6 +11,7 @@ import ../register/update_pins { EndedPin, EndedPins, pins_ended_by }
 import ../register/words
 import ../store
 import ./form_dialog { ShortfallChange }
+import ./reading_notes { ReadingNotes }
 
 pub data MissingRow { id: Int, name: Text, user: Text }
 
@@ -65,8 +66,7 @@ pub helper update_draft(lines: List<Line>?) {
   }
 }
 
-// `children` has more notes, as items of a list.
-pub view UpdatePreview(draft: update_draft, after: Coverage, children: view()) {
+pub view UpdatePreview(lines: [Line], after: Coverage, draft: update_draft) {
   live found = Differences(store.records, after.records)
   live left_without = left_without_computers(store.records, after.records)
   live new_people = after.records.people.size - store.records.people.size
@@ -78,7 +78,7 @@ pub view UpdatePreview(draft: update_draft, after: Coverage, children: view()) {
     } else {
       <li>"Adds {words.people(@new_people)} and {words.computers(@new_computers)}."</li>
     }
-    children()
+    <ReadingNotes lines={lines} then={after.records}/>
     if not draft.unreported.is_empty() {
       <li>"Left alone, because no line reports them: {draft.unreported.join(", ")}."</li>
     }
