@@ -39,10 +39,18 @@ pub fn enter_person(tab: BrowserTab, name: Str) {
 }
 
 // This starts on Purchases. `counted` is "Per machine" or "Per person".
-pub fn enter_purchase(tab: BrowserTab, name: Str, software: Str, seats: Int, counted: Str) {
+pub fn enter_purchase(
+  tab: BrowserTab,
+  name: Str,
+  software: Str,
+  seats: Int,
+  counted: Str,
+  covers_older: Bool = false,
+) {
   tab.click("Add purchase")
   tab.type("Name", name)
   tab.type("Program", software)
+  if covers_older { tab.click("Also covers older editions") }
   tab.type("Seats", "{seats}")
   tab.type("Counted", counted)
   tab.click("Save")
